@@ -1,6 +1,6 @@
 // How baskets that share one rope come to rest. This file knows their weights, and not their cargo.
 
-const roof = 10
+pub const roof = 10
 
 pub type Floor = Int where 1 <= it < roof
 
