@@ -1,0 +1,28 @@
+// One puzzle, as a house on the street.
+import ./building { Building }
+import ./rope { Floor }
+
+// Every house has these baskets, from left to right.
+pub table Color | label: Str {
+  red           | "Red"
+  yellow        | "Yellow"
+  green         | "Green"
+  blue          | "Blue"
+  violet        | "Violet"
+}
+
+pub type Number = Int where 1 <= it <= 999_999
+
+// `par` is the fewest transfers that deliver everything.
+pub data House { number: Number, name: Text, story: Text, start: Building, par: Int }
+
+pub fn House.top_floor(self) -> Floor {
+  @start.baskets.map(basket => basket.highest).max() else panic("a house has baskets")
+}
+
+// The most transfers that still earn two stars, which is half as many again as par.
+pub fn House.two_star_limit(self) -> Int { @par + @par.ceil_div(2) }
+
+pub fn House.stars(self, transfers: Int) -> Int {
+  if transfers <= @par { 3 } else if transfers <= @two_star_limit() { 2 } else { 1 }
+}

@@ -1,0 +1,42 @@
+import ./first_houses { houses }
+
+// The model tries every sequence of transfers, and remembers nothing.
+fn can_finish_within(start: Building, transfers: Int) -> Bool {
+  if start.is_solved() { return true }
+  if transfers == 0 { return false }
+  for at in 0..start.parcels.size {
+    var next = copy start
+    _ = next.transfer(at) catch _ { continue }
+    if can_finish_within(next, transfers - 1) { return true }
+  }
+
+  false
+}
+
+test "the route that's found delivers everything, in par" {
+  for house in houses {
+    route = shortest_route(house.start) else panic("house {house.number} has no route")
+    var building = copy house.start
+    for at in route { _ = building.transfer(at) }
+    expect building.is_solved() and route.size == house.par
+  }
+}
+
+test "no shorter sequence of transfers does it" {
+  for house in houses[..9] { expect not can_finish_within(house.start, house.par - 1) }
+}
+
+test "a position with no way home has no route" {
+  // In house 2, the brick goes down before the keys are aboard.
+  var building = copy houses[1].start
+  _ = building.transfer(1)
+  expect shortest_route(building) is none
+  expect not can_finish_within(building, 10)
+}
+
+test "a solved position needs no transfers" {
+  var building = copy houses[0].start
+  _ = building.transfer(0)
+  _ = building.transfer(0)
+  expect shortest_route(building) == some([])
+}
