@@ -42,6 +42,8 @@ pub fn Building.new(
   Building { baskets, parcels, friction, empty_pounds, rope_length }
 }
 
+pub fn Building.floors(self) -> List<Int> { @baskets.map(basket => Int(basket.floor)) }
+
 // Here and below, `at` is a position in the list of parcels.
 pub fn Building.can_transfer(self, at: Int) -> Bool {
   parcel = @parcels[at]

@@ -17,12 +17,10 @@ fn two_baskets() -> Building {
   )
 }
 
-fn floors(building: Building) -> List<Int> { building.baskets.map(basket => Int(basket.floor)) }
-
 test "loading one basket moves the other" {
   var building = two_baskets()
   expect building.transfer(bread) == [Pull { sinker: 0, riser: 1, floors: 3 }]
-  expect floors(building) == [1, 4]
+  expect building.floors() == [1, 4]
   expect building.baskets.map(basket => basket.pounds) == [4, 2]
 }
 
@@ -44,13 +42,13 @@ test "a parcel is left where its basket was, though the basket then leaves" {
   var building = two_baskets()
   _ = building.transfer(bread)
   _ = building.transfer(brick)
-  expect floors(building) == [4, 1]
+  expect building.floors() == [4, 1]
   _ = building.transfer(brick)
   expect building.parcels[brick].place == :window(1)
-  expect floors(building) == [1, 4]
+  expect building.floors() == [1, 4]
 }
 
 test "a new building settles before anyone touches it" {
   heavy = Basket { pounds: 5, floor: 3, lowest: 1, highest: 5 }
-  expect floors(Building([heavy, Basket { ..heavy, pounds: 1 }], [], 1)) == [1, 5]
+  expect Building([heavy, Basket { ..heavy, pounds: 1 }], [], 1).floors() == [1, 5]
 }

@@ -1,0 +1,31 @@
+// Helpers that read the picture back, as a person looking at it would.
+import test_tabs { BrowserTab, css }
+
+fn number(text: Str) -> F64 { text.to_float() else panic("`{text}` isn't a number") }
+
+// The x and y of an element whose transform is "translate(X Y)".
+pub fn position(tab: BrowserTab, selector: Str) -> (F64, F64) {
+  transform = tab.attribute(css(selector), "transform") else panic("{selector} has no transform")
+  (x, y) = transform.replace("translate(", "").replace(")", "").cut(' ')
+  (number(x), number(y else ""))
+}
+
+// The first floor's sills are 42 units up, and the floors are 104 apart.
+pub fn floor_of(tab: BrowserTab, selector: Str) -> F64 {
+  1.0 - (position(tab, selector).1 + 42.0) / 104.0
+}
+
+pub fn basket_floors(tab: BrowserTab) -> List<F64> {
+  ["red", "yellow", "green", "blue", "violet"].map(color => floor_of(tab, ".basket.tint-{color}"))
+}
+
+// The total length of the rope's upright stretches, as they're drawn.
+pub fn drawn_rope(tab: BrowserTab) -> F64 {
+  words = (tab.attribute(css(".rope"), "d") else "").split(' ').list()
+  var heights = List<F64>()
+  for i, word in words {
+    if word == "V" { heights.push(number(words[i + 1])) }
+  }
+
+  heights.chunks(2).list().sum(pair => 2.0 * (pair[0] - pair[1]))
+}

@@ -1,0 +1,20 @@
+.sun { fill: var(--sun) }
+.clouds { fill: #fff; opacity: var(--cloud-opacity) }
+.block path { fill: var(--town) }
+.far-window { fill: var(--far-window) }
+.pavement { fill: var(--pavement) }
+.curb { stroke: #0003; stroke-width: 4 }
+
+.wall { fill: var(--wall) }
+.mortar { fill: none; stroke: #4a2410; stroke-opacity: 0.08 }
+.trim { fill: #fbf1de }
+.sill { fill: color-mix(in srgb, var(--tint) 80%, #fff) }
+.course { fill: #fbf1de; opacity: 0.4 }
+.shade { fill: #3a1d10; opacity: 0.16 }
+.glass { fill: var(--glass) }
+.curtain { fill: #fff; opacity: 0.2 }
+.gleam { fill: none; stroke: #fff; stroke-width: 3; stroke-linecap: round; opacity: 0.14 }
+
+.plaque { fill: #24466e; stroke: #fbf1de; stroke-width: 2.5 }
+.floor-number, .sign { fill: #fff; font-size: 23px; font-weight: 700; text-anchor: middle }
+.sign { font-family: var(--font-heading); font-size: 25px }
