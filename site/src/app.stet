@@ -1,9 +1,14 @@
-import ./first_houses { houses }
+import ./game
 import ./pose
 import ./scene { Scene }
 
 view Page() {
   <main>
-    <Scene house={houses[0]} building={houses[0].start} pose={pose.at_rest(houses[0].start)}/>
+    <Scene
+      house={game.house}
+      building={game.building}
+      pose={pose.at_rest(game.building)}
+      on.transfer={game.transfer(value)}
+    />
   </main>
 }

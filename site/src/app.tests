@@ -1,5 +1,5 @@
 import test_tabs { css, open_tab }
-import ./reading { basket_floors, drawn_rope }
+import ./reading { basket_floors, drawn_rope, floor_of }
 
 with test_tabs
 
@@ -20,4 +20,15 @@ test "the stops are drawn at the ends of a basket's travel" {
   // Yellow runs from floor 2 to floor 4, whose sills are at -146 and -354.
   expect tab.attribute(css(".track.tint-yellow .stop:nth-child(2)"), "y") == "-441"
   expect tab.attribute(css(".track.tint-yellow .stop:nth-child(3)"), "y") == "-116"
+}
+
+test "the bread rides down to the neighbor who wants it, and every other basket rises" {
+  tab = open_tab("/")
+  expect floor_of(tab, ".parcel.bread") == 5.0 and floor_of(tab, ".wants-bread") == 1.0
+  tab.click(css(".parcel.bread"))
+  expect basket_floors(tab) == [5.0, 4.0, 1.0, 4.0, 3.0]
+  expect tab.texts(css(".pounds")) == ["2 lb", "3 lb", "5 lb", "2 lb", "3 lb"]
+  expect floor_of(tab, ".parcel.bread") == 1.0 and tab.count(css(".happy")) == 0
+  tab.click(css(".parcel.bread"))
+  expect tab.count(css(".happy")) == 1
 }

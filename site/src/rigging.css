@@ -16,3 +16,6 @@
 .tag { fill: color-mix(in srgb, var(--tint) 78%, #000) }
 .pounds { fill: #fff; font-size: 21px; font-weight: 700; text-anchor: middle }
 .pounds tspan { font-size: 12px }
+
+/* A basket is drawn in front of its parcels, and lets presses through to them. */
+.basket { pointer-events: none }

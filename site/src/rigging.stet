@@ -37,6 +37,7 @@ pub view Rope(floors: [F64], top_floor: Int) {
   // The dashes are measured from the rope's fixed end, so they run over the pulleys as a rope
   // would.
   <path class="twist" d={@path}/>
+  for bay in 0..floors.size { <Handle bay={bay} floors={floors}/> }
   <rect class="post" x="34" y={@axle - 24.0} width="10" height="54" rx="3"/>
   <rect class="post" x={layout.wall_width - 6.0} y={@axle - 24.0} width="10" height="54" rx="3"/>
 }
@@ -50,15 +51,21 @@ view Wheel(radius: F64, rope_run: F64) {
   </g>
 }
 
-pub view HangingBasket(bay: Int, floors: [F64], pounds: Int) {
-  live color = Color.all[bay]
+// A basket's handle is drawn behind its parcels, and its body in front of them.
+view Handle(bay: Int, floors: [F64]) {
   live rope_run = layout.rope_before(floors, bay) - floors[bay] * layout.floor_height
 
-  <g class="basket tint-{@color.name}" transform="translate({basket_x(bay)} {sill_y(floors[bay])})">
-    <path class="handle" d="M-34 0 Q-36 -44 0 -50 Q36 -44 34 0 M0 -50 V{-handle_height}"/>
-    <g transform="translate(0 {-handle_height})">
-      <Wheel radius={basket_pulley_radius} rope_run={@rope_run}/>
-    </g>
+  <g transform="translate({basket_x(bay)} {sill_y(floors[bay]) - handle_height})">
+    <path class="handle" d="M-34 {handle_height} Q-36 20 0 14 Q36 20 34 {handle_height} M0 14 V0"/>
+    <Wheel radius={basket_pulley_radius} rope_run={@rope_run}/>
+  </g>
+}
+
+pub view Wicker(bay: Int, floor: F64, pounds: Int) {
+  <g
+    class="basket tint-{Color.all[bay].name}"
+    transform="translate({basket_x(bay)} {sill_y(floor)})"
+  >
     <path class="wicker" d="M-36 0 H36 L31 25 Q30 30 25 30 H-25 Q-30 30 -31 25 Z"/>
     <path class="weave" d="M-33 11 H33 M-31 20 H31 M-28 3 l3 26 M28 3 l-3 26"/>
     <rect class="rim" x="-39" y="-3" width="78" height="8" rx="4"/>
