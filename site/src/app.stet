@@ -1,5 +1,4 @@
 import ./game
-import ./pose
 import ./scene { Scene }
 
 view Page() {
@@ -7,7 +6,7 @@ view Page() {
     <Scene
       house={game.house}
       building={game.building}
-      pose={pose.at_rest(game.building)}
+      pose={game.pose}
       on.transfer={game.transfer(value)}
     />
   </main>

@@ -1,4 +1,4 @@
-import test_tabs { css, open_tab }
+import test_tabs { css, open_tab, wait }
 import ./reading { basket_floors, drawn_rope, floor_of }
 
 with test_tabs
@@ -26,9 +26,32 @@ test "the bread rides down to the neighbor who wants it, and every other basket 
   tab = open_tab("/")
   expect floor_of(tab, ".parcel.bread") == 5.0 and floor_of(tab, ".wants-bread") == 1.0
   tab.click(css(".parcel.bread"))
+  wait(3s)
   expect basket_floors(tab) == [5.0, 4.0, 1.0, 4.0, 3.0]
   expect tab.texts(css(".pounds")) == ["2 lb", "3 lb", "5 lb", "2 lb", "3 lb"]
   expect floor_of(tab, ".parcel.bread") == 1.0 and tab.count(css(".happy")) == 0
   tab.click(css(".parcel.bread"))
+  wait(3s)
   expect tab.count(css(".happy")) == 1
+}
+
+test "the rope that's drawn has the same length in every frame" {
+  tab = open_tab("/")
+  length = drawn_rope(tab)
+  always(
+    () => (drawn_rope(tab) - length).abs() < 0.01,
+    () => {
+      tab.click(css(".parcel.bread"))
+      wait(600ms)
+      expect 4.0 < basket_floors(tab)[2] < 5.0
+      wait(3s)
+    },
+  )
+}
+
+test "a double click is one transfer" {
+  tab = open_tab("/")
+  tab.double_click(css(".parcel.bread"))
+  wait(3s)
+  expect tab.texts(css(".tint-green .pounds")) == ["5 lb"]
 }

@@ -20,6 +20,7 @@ pub view Cargo(parcels: [Parcel], at: Int, spot: Spot, is_ready: Bool, ...g) {
 
   <g
     class="parcel {@item.name}"
+    role="presentation"
     class.ready={is_ready}
     transform={placement(parcels, at, spot)}
     ...

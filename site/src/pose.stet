@@ -18,3 +18,17 @@ pub fn Pose.new(floors: [Int], parcels: [Parcel]) -> Pose {
 }
 
 pub fn at_rest(building: Building) -> Pose { Pose(building.floors(), building.parcels) }
+
+// The pose that's `share` of the way to another. Everything moves by the same share, so the rope
+// keeps its length on the way, and a parcel stays in its basket.
+pub fn Pose.toward(self, goal: Pose, share: F64) -> Pose {
+  Pose {
+    floors: List.filled_by(@floors.size, i => between(@floors[i], goal.floors[i], share)),
+    spots: List.filled_by(@spots.size, i => Spot {
+      floor: between(@spots[i].floor, goal.spots[i].floor, share),
+      aboard: between(@spots[i].aboard, goal.spots[i].aboard, share),
+    }),
+  }
+}
+
+fn between(from: F64, to: F64, share: F64) -> F64 { from + (to - from) * share }
