@@ -14,4 +14,12 @@
 .tint-blue { --tint: #2f7fd6 }
 .tint-violet { --tint: #9357cf }
 
-main { display: grid; height: 100dvh; grid-template-rows: minmax(0, 1fr) }
+main {
+  display: grid;
+  grid-template: "stage heading" auto "stage panel" minmax(0, 1fr) / minmax(0, 1fr) 25rem;
+  height: 100dvh;
+}
+
+@media (max-width: 52rem) {
+  main { grid-template: "heading" auto "stage" auto "panel" 1fr / minmax(0, 1fr); height: auto; min-height: 100dvh }
+}

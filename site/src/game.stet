@@ -1,21 +1,33 @@
 // The game that's being played, and the things that a player can do to it.
-import ./building { Building }
 import ./first_houses { houses }
 import ./playback { Playback }
+import ./turn { Turn }
+import ./words
 
 pub var house = houses[0]
-pub var building: Building = houses[0].start
+pub var turn = Turn { building: houses[0].start }
 var motion = Playback(houses[0].start)
 
+// The answer to something that changed nothing. It's shown until the next change.
+var remark: Text? = none
+
+pub live building = @turn.building
+pub live transfers = @turn.route.size
 pub live pose = @motion.pose()
 pub live is_moving = @motion.is_moving()
+pub live news: List<Text> = if @remark is some(remark) { [remark] } else { words.report(@turn) }
 
 pub action transfer(at: Int) {
   skip if running for at
 
-  before = copy @building
-  pulls = @building.transfer(at) catch _ { return }
-  @motion.add_transfer(before, @building, pulls)
+  next = @turn.after(at) else {
+    @remark = words.why_refused(@building, at)
+    return
+  }
+
+  @motion.add_transfer(@building, next.building, next.pulls)
+  @turn = next
+  @remark = none
 
   // The second half of a double click would take the parcel straight out again.
   await sleep(350ms)

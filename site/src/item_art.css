@@ -1,3 +1,4 @@
+svg { display: block; width: 100% }
 .art { stroke: #3a2923; stroke-width: 1.6; stroke-linecap: round; stroke-linejoin: round }
 .ink { fill: #3a2923; stroke: none }
 

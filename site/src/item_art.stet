@@ -19,6 +19,10 @@ pub view ItemArt(item: Item) {
   </g>
 }
 
+pub view ItemIcon(item: Item) {
+  <svg viewBox="-23 -43 46 46" aria-hidden="true"><ItemArt item={item}/></svg>
+}
+
 view Keys() {
   <circle cy="-30" r="7.5" fill="none" stroke-width="2.4"/>
   <g transform="rotate(24 0 -26)" fill="#d9dee3">

@@ -82,7 +82,7 @@ spec fn is_first_to_rise(baskets: [Basket], at: Int) -> Bool {
   }
 }
 
-fn heaviest(baskets: [Basket]) -> Int? {
+pub fn heaviest(baskets: [Basket]) -> Int? {
   claim (result is none) == not baskets.any(basket => basket.can_sink())
   claim if result is some(at) { is_first_to_sink(baskets, at) }
 
@@ -96,7 +96,7 @@ fn heaviest(baskets: [Basket]) -> Int? {
   found
 }
 
-fn lightest(baskets: [Basket]) -> Int? {
+pub fn lightest(baskets: [Basket]) -> Int? {
   claim (result is none) == not baskets.any(basket => basket.can_rise())
   claim if result is some(at) { is_first_to_rise(baskets, at) }
 

@@ -1,4 +1,5 @@
 .stage {
+  grid-area: stage;
   position: relative;
   overflow: hidden;
   background: linear-gradient(var(--sky-high), var(--sky-low) 80%);

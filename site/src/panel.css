@@ -1,0 +1,31 @@
+header { grid-area: heading; display: grid; gap: 0.5rem; padding: 0.9rem 1.4rem 0 }
+h1, h2, p, dl, dd, ul { margin: 0 }
+h1 { font-size: 1.05rem; font-style: italic; color: var(--primary-text) }
+h2 { font-size: 1.7rem; line-height: 1.15 }
+h2 small { font-size: inherit; font-weight: 400; color: var(--muted-foreground) }
+.story { color: var(--muted-foreground); font-size: 0.95rem; line-height: 1.4 }
+
+section { grid-area: panel; display: flex; flex-direction: column; gap: 0.75rem; padding: 0.85rem 1.4rem 1rem; overflow-y: auto }
+
+dl { display: flex; gap: 1.5rem; padding: 0.4rem 0; border-block: 1px solid var(--border) }
+dl div { display: flex; align-items: baseline; gap: 0.45rem }
+dt { color: var(--muted-foreground); font-size: 0.9rem }
+dd { font-size: 1.45rem; font-weight: 700; font-variant-numeric: tabular-nums }
+
+ul { display: grid; gap: 0.3rem; padding: 0; list-style: none }
+li { display: flex; align-items: center; gap: 0.7rem; margin: 0 }
+.tile { flex: none; width: 2.6rem; padding: 0.1rem; border-radius: 0.5rem; border-bottom: 3px solid var(--tint); background: color-mix(in srgb, var(--tint) 20%, #fffaf0) }
+.about { flex: 1; display: grid; line-height: 1.25 }
+.about small { color: var(--muted-foreground); font-size: 0.85rem }
+.delivered small { color: light-dark(#1d7535, #7fd694); font-weight: 600 }
+li button { width: 5.2rem; border: 2px solid var(--tint) }
+li button.out-of-reach { border: 1px dashed var(--border); background: none; box-shadow: none; color: var(--muted-foreground); cursor: not-allowed }
+
+.news { padding: 0.65rem 0.85rem; border-radius: var(--radius); background: var(--muted); font-size: 0.9rem; line-height: 1.4 }
+.news p:first-child { font-weight: 600 }
+
+@media (max-width: 52rem) {
+  header { padding: 0.6rem 1rem 0.75rem; gap: 0.25rem }
+  h2 { font-size: 1.4rem }
+  section { padding-inline: 1rem }
+}

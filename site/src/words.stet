@@ -1,0 +1,63 @@
+// The sentences that tell a player what has happened, and why.
+import ./building { Building }
+import ./house { Color }
+import ./parcel { Parcel }
+import ./rope { Pull }
+import ./turn { Turn }
+
+fn color(bay: Int) -> Str { Color.all[bay].label }
+
+// Says where the last parcel went, and then has a line for each pull.
+pub fn report(turn: Turn) -> List<Text> {
+  at = turn.route.last() else return ["Pick a glowing parcel to move it in or out of its basket."]
+  parcel = turn.building.parcels[at]
+  news = match parcel.place {
+    :basket => "{parcel.item.title()} loaded into {color(parcel.bay)}."
+    :window(floor) if parcel.is_delivered() => "{parcel.item.title()} delivered to floor {floor}."
+    :window(floor) => "{parcel.item.title()} left on floor {floor}."
+  }
+
+  if turn.pulls.is_empty() { return [news, why_still(turn.building)] }
+  [news] + turn.pulls.map(pull => describe_pull(pull, turn.building))
+}
+
+fn describe_pull(pull: Pull, building: Building) -> Text {
+  (sinker, riser) = (weighed(building, pull.sinker), weighed(building, pull.riser))
+  "{sinker} lifts {riser} by {pull.floors.with_noun("floor", "floors")}."
+}
+
+fn weighed(building: Building, bay: Int) -> Text {
+  "{color(bay)} ({building.baskets[bay].pounds} lb)"
+}
+
+fn why_still(building: Building) -> Text {
+  baskets = building.baskets
+  if rope.heaviest(baskets) is some(heavy) and rope.lightest(baskets) is some(light) {
+    difference = baskets[heavy].pounds - baskets[light].pounds
+    if difference > 0 {
+      return "Nothing moves: {color(heavy)} outweighs {color(light)} by {difference} lb, and friction holds that."
+    }
+  }
+
+  "Nothing moves: no basket with room to sink outweighs one with room to rise."
+}
+
+pub fn why_refused(building: Building, at: Int) -> Text {
+  parcel = building.parcels[at]
+  "{color(parcel.bay)} is on floor {building.baskets[parcel.bay].floor}, so it can't reach the {parcel.item.name}."
+}
+
+// Where a parcel is, and where it has to go.
+pub fn whereabouts(parcel: Parcel) -> Text {
+  now = match parcel.place {
+    :basket => "In {color(parcel.bay)}"
+    :window(floor) if parcel.is_delivered() => return "Delivered to floor {floor}"
+    :window(floor) => "On floor {floor}"
+  }
+
+  if parcel.home is some(floor) { "{now}, wanted on floor {floor}" } else { "{now}, just a weight" }
+}
+
+pub fn verb(parcel: Parcel) -> Str {
+  if parcel.place == :basket { "Unload" } else { "Load" }
+}

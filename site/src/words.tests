@@ -1,0 +1,34 @@
+import ./first_houses { houses }
+
+fn played(number: Int, route: [Int]) -> Turn {
+  var turn = Turn { building: houses[number - 1].start }
+  for at in route {
+    turn = turn.after(at) else panic("the route has a transfer that's refused")
+  }
+
+  turn
+}
+
+test "each pull gets a line, with the weights that caused it" {
+  expect report(played(2, [0, 1])) == [
+    "Brick loaded into Violet.",
+    "Violet (6 lb) lifts Yellow (1 lb) by 1 floor.",
+    "Violet (6 lb) lifts Blue (2 lb) by 2 floors.",
+    "Violet (6 lb) lifts Green (4 lb) by 1 floor.",
+  ]
+}
+
+test "when nothing moves, it says whether friction or the stops are the reason" {
+  expect report(played(2, [0, 1, 0])) == [
+    "Keys delivered to floor 5.",
+    "Nothing moves: no basket with room to sink outweighs one with room to rise.",
+  ]
+  expect report(played(2, [0, 0])) == [
+    "Keys left on floor 3.",
+    "Nothing moves: Violet outweighs Yellow by 1 lb, and friction holds that.",
+  ]
+}
+
+test "a refusal says where the basket is" {
+  expect why_refused(houses[2].start, 0) == "Red is on floor 3, so it can't reach the cake."
+}
