@@ -9,6 +9,7 @@ view Page() {
       house={game.house}
       building={game.building}
       pose={game.pose}
+      is_won={game.is_won}
       on.transfer={game.transfer(value)}
     />
     <Panel/>

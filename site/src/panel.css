@@ -23,6 +23,11 @@ li button.out-of-reach { border: 1px dashed var(--border); background: none; box
 
 .news { padding: 0.65rem 0.85rem; border-radius: var(--radius); background: var(--muted); font-size: 0.9rem; line-height: 1.4 }
 .news p:first-child { font-weight: 600 }
+.victory { display: grid; justify-items: center; gap: 0.3rem; padding: 1.2rem; border-radius: var(--radius); text-align: center; background: light-dark(#fff1cf, #3d3220); --star-size: 2.2rem }
+h3 { margin: 0; font-size: 1.4rem }
+
+.tools { display: flex; gap: 0.4rem }
+.tools button { flex: 1; padding-inline: 0.3rem; gap: 0.3rem }
 
 @media (max-width: 52rem) {
   header { padding: 0.6rem 1rem 0.75rem; gap: 0.25rem }

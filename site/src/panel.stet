@@ -1,8 +1,10 @@
 // The words and the controls beside the picture.
+import icons { Icon }
 import ./game
 import ./house { Color }
 import ./item_art { ItemIcon }
 import ./parcel { Parcel }
+import ./stars { Stars }
 import ./words
 
 pub view Heading() {
@@ -19,13 +21,40 @@ pub view Panel() {
       <div><dt>"Transfers"</dt><dd>"{game.transfers}"</dd></div>
       <div><dt>"Par"</dt><dd>"{game.house.par}"</dd></div>
     </dl>
-    <ul aria-label="Parcels">
-      for at, parcel in game.building.parcels key at { <ParcelRow at={at} parcel={parcel}/> }
-    </ul>
+    if game.is_won {
+      <Victory/>
+    } else {
+      <ul aria-label="Parcels">
+        for at, parcel in game.building.parcels key at { <ParcelRow at={at} parcel={parcel}/> }
+      </ul>
+    }
+    <Tools/>
     <div class="news" role="status">
       for i, line in game.news key i { <p>{line}</p> }
     </div>
   </section>
+}
+
+view Tools() {
+  <div class="tools">
+    <button disabled={not game.can_undo} on.click={game.undo()}>
+      <Icon name={icons.undo_2}/>"Undo"
+    </button>
+    <button disabled={not game.can_redo} on.click={game.redo()}>
+      <Icon name={icons.redo_2}/>"Redo"
+    </button>
+    <button disabled={game.transfers == 0} on.click={game.start_over()}>
+      <Icon name={icons.rotate_ccw}/>"Restart"
+    </button>
+  </div>
+}
+
+view Victory() {
+  <div class="victory">
+    <Stars count={game.house.stars(game.transfers)}/>
+    <h3>"All delivered!"</h3>
+    <p>{words.verdict(game.house, game.transfers)}</p>
+  </div>
 }
 
 // A parcel that's out of reach can still be pressed, and the answer says why it won't move.

@@ -1,4 +1,5 @@
-import test_tabs { css, open_tab, wait }
+import test_tabs { css, open_tab, role, wait }
+import ./reading { basket_floors }
 
 with test_tabs
 
@@ -20,4 +21,40 @@ test "the list and the count follow a parcel from its window to its home" {
   tab.click("Unload the bread")
   expect tab.texts(css(".about small")) == ["Delivered to floor 1"]
   expect tab.texts(css("dd")) == ["2", "2"]
+}
+
+test "Undo and Redo move the baskets and the count, even in the middle of a move" {
+  tab = open_tab("/")
+  expect tab.is_disabled("Undo") and tab.is_disabled("Redo") and tab.is_disabled("Restart")
+  tab.click("Load the bread")
+  wait(600ms)
+  tab.click("Undo")
+  wait(1s)
+  expect basket_floors(tab) == [4.0, 3.0, 5.0, 3.0, 2.0] and tab.texts(css("dd"))[0] == "0"
+  tab.click("Redo")
+  wait(1s)
+  expect basket_floors(tab) == [5.0, 4.0, 1.0, 4.0, 3.0] and tab.texts(css("dd"))[0] == "1"
+}
+
+test "Restart can be undone" {
+  tab = open_tab("/")
+  tab.click("Load the bread")
+  tab.click("Restart")
+  wait(1s)
+  expect basket_floors(tab) == [4.0, 3.0, 5.0, 3.0, 2.0] and tab.texts(css("dd"))[0] == "0"
+  tab.click("Undo")
+  expect tab.is_visible("Unload the bread") and tab.texts(css("dd"))[0] == "1"
+}
+
+test "the win is shown once the picture has caught up, and the parcels then stay put" {
+  tab = open_tab("/")
+  tab.click("Load the bread")
+  wait(400ms)
+  tab.click("Unload the bread")
+  expect not tab.is_visible("All delivered!")
+  wait(1s)
+  expect tab.is_visible("All delivered!") and tab.is_visible(role(:img, "3 of 3 stars"))
+  expect tab.is_visible("2 transfers, and it can't be done in fewer.")
+  tab.click(css(".parcel.bread"))
+  expect tab.texts(css("dd"))[0] == "2" and tab.is_visible("All delivered!")
 }

@@ -7,7 +7,7 @@ import ./pose { Pose }
 import ./rigging
 import ./scenery
 
-pub view Scene(house: House, building: Building, pose: Pose, on.transfer: Int) {
+pub view Scene(house: House, building: Building, pose: Pose, is_won: Bool, on.transfer: Int) {
   <div class="stage hour-{house.number % 4} paint-{house.number % 5}">
     <svg viewBox={layout.view_box(house.top_floor())} role="img" aria-label="The house">
       <scenery.Town/>
@@ -29,13 +29,14 @@ pub view Scene(house: House, building: Building, pose: Pose, on.transfer: Int) {
           parcels={building.parcels}
           at={at}
           spot={spot}
-          is_ready={building.can_transfer(at)}
+          is_ready={building.can_transfer(at) and not building.is_solved()}
           on.click={on.transfer(at)}
         />
       }
       for bay, basket in building.baskets key bay {
         <rigging.Wicker bay={bay} floor={pose.floors[bay]} pounds={basket.pounds}/>
       }
+      if is_won { <scenery.Confetti top={layout.roof_y(house.top_floor())}/> }
     </svg>
   </div>
 }

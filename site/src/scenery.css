@@ -18,3 +18,14 @@
 .plaque { fill: #24466e; stroke: #fbf1de; stroke-width: 2.5 }
 .floor-number, .sign { fill: #fff; font-size: 23px; font-weight: 700; text-anchor: middle }
 .sign { font-family: var(--font-heading); font-size: 25px }
+
+.scrap { fill: var(--tint); opacity: 0; pointer-events: none }
+
+@media (prefers-reduced-motion: no-preference) {
+  .scrap { animation: flutter ease-in }
+}
+
+@keyframes flutter {
+  0%, 85% { opacity: 1 }
+  to { translate: 40px 760px; rotate: 900deg }
+}

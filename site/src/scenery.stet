@@ -72,3 +72,18 @@ view Sign(friction: Int) {
     <text class="sign" y="8">"Friction: {friction} lb"</text>
   </g>
 }
+
+// Multiplying by primes scatters the scraps well enough, and a view can't ask for random numbers.
+pub view Confetti(top: F64) {
+  for scrap in 0..70 {
+    <g transform="translate({scrap * 137 % 920} {top - F64(scrap * 29 % 70)})">
+      <rect
+        class="scrap tint-{Color.all[scrap % Color.all.size].name}"
+        width="13"
+        height="8"
+        style.animation-delay="{scrap * 53 % 900}ms"
+        style.animation-duration="{2200 + scrap * 211 % 1500}ms"
+      />
+    </g>
+  }
+}

@@ -1,6 +1,6 @@
 // The sentences that tell a player what has happened, and why.
 import ./building { Building }
-import ./house { Color }
+import ./house { Color, House }
 import ./parcel { Parcel }
 import ./rope { Pull }
 import ./turn { Turn }
@@ -60,4 +60,12 @@ pub fn whereabouts(parcel: Parcel) -> Text {
 
 pub fn verb(parcel: Parcel) -> Str {
   if parcel.place == :basket { "Unload" } else { "Load" }
+}
+
+pub fn verdict(house: House, transfers: Int) -> Text {
+  if transfers <= house.par {
+    return "{transfers} transfers, and it can't be done in fewer."
+  }
+
+  "{transfers} transfers. It can be done in {house.par}."
 }
