@@ -1,14 +1,21 @@
 // The game that's being played, and the things that a player can do to it.
+import router
+import storage
 import extra/undo { History }
-import ./first_houses { houses }
+import ./house { Number }
+import ./progress { Progress }
+import ./street
 import ./playback { Playback }
-import ./turn { Turn }
+import ./turn { Turn, replay }
 import ./words
 
-pub var house = houses[0]
-pub var turn = Turn { building: houses[0].start }
+live saved = storage.slot("progress", Progress {})
+pub live progress = @saved.value
+
+pub var house = street.house_at(number_in_address() else @progress.last_house)
+var turn = Turn { building: @house.start }
 var history = History<Turn>.new()
-var motion = Playback(houses[0].start)
+var motion = Playback(@house.start)
 
 // The answer to something that changed nothing. It's shown until the next change.
 var remark: Text? = none
@@ -17,12 +24,39 @@ pub live building = @turn.building
 pub live transfers = @turn.route.size
 pub live pose = @motion.pose()
 pub live is_moving = @motion.is_moving()
+pub live best = @progress.visit(@house.number).best
 pub live can_undo = @history.can_undo()
 pub live can_redo = @history.can_redo()
 
 // The cheering waits until the picture has caught up.
 pub live is_won = @building.is_solved() and not @is_moving
 pub live news: List<Text> = if @remark is some(remark) { [remark] } else { words.report(@turn) }
+
+fn number_in_address() -> Number? { Number.of(try (try router.query("house")).to_int()) }
+
+// The address says which house is open, so that a link can be shared and Back works.
+task follow_address {
+  restart on router.url
+
+  number = number_in_address() else {
+    router.replace("?house={@house.number}")
+    return
+  }
+
+  enter(number)
+}
+
+// Opens a house where it was left, with its history for Undo.
+fn enter(number: Number) {
+  if number != @house.number { @house = street.house_at(number) }
+  var turns = replay(@house.start, @progress.visit(number).route)
+  @turn = turns.pop() else panic("a replay has its first turn")
+  @history.clear()
+  for earlier in turns { @history.record(earlier) }
+  @motion = Playback(@building)
+  @remark = none
+  @saved.change(it => it.last_house = number)
+}
 
 pub action transfer(at: Int) {
   skip if running for at
@@ -36,7 +70,7 @@ pub action transfer(at: Int) {
   @motion.add_transfer(@building, next.building, next.pulls)
   @history.record(@turn)
   @turn = next
-  @remark = none
+  note_change()
 
   // The second half of a double click would take the parcel straight out again.
   await sleep(350ms)
@@ -60,7 +94,13 @@ pub fn start_over() {
 
 fn show_jump() {
   @motion.rewind_to(@building)
+  note_change()
+}
+
+fn note_change() {
   @remark = none
+  (number, now) = (@house.number, copy @turn)
+  @saved.change(it => it.record(number, now))
 }
 
 task animate {

@@ -1,7 +1,7 @@
 // The words and the controls beside the picture.
 import icons { Icon }
 import ./game
-import ./house { Color }
+import ./house { Color, Number }
 import ./item_art { ItemIcon }
 import ./parcel { Parcel }
 import ./stars { Stars }
@@ -20,6 +20,7 @@ pub view Panel() {
     <dl>
       <div><dt>"Transfers"</dt><dd>"{game.transfers}"</dd></div>
       <div><dt>"Par"</dt><dd>"{game.house.par}"</dd></div>
+      if game.best is some(best) { <div><dt>"Best"</dt><dd>"{best}"</dd></div> }
     </dl>
     if game.is_won {
       <Victory/>
@@ -54,6 +55,11 @@ view Victory() {
     <Stars count={game.house.stars(game.transfers)}/>
     <h3>"All delivered!"</h3>
     <p>{words.verdict(game.house, game.transfers)}</p>
+    if Number.of(game.house.number + 1) is some(next) {
+      <a class="button primary" href="?house={next}" autofocus>
+        "Next house"<Icon name={icons.arrow_right}/>
+      </a>
+    }
   </div>
 }
 

@@ -1,11 +1,11 @@
 import test_tabs { css, open_tab, role, wait }
-import ./reading { basket_floors }
+import ./reading { basket_floors, score }
 
 with test_tabs
 
 test "the list and the count follow a parcel from its window to its home" {
   tab = open_tab("/")
-  expect tab.texts(css("dd")) == ["0", "2"]
+  expect score(tab) == ["0", "2"]
   expect tab.texts(css(".about b")) == ["Bread, 2 lb"]
   expect tab.texts(css(".about small")) == ["On floor 5, wanted on floor 1"]
   tab.click("Load the bread")
@@ -20,7 +20,7 @@ test "the list and the count follow a parcel from its window to its home" {
   ]
   tab.click("Unload the bread")
   expect tab.texts(css(".about small")) == ["Delivered to floor 1"]
-  expect tab.texts(css("dd")) == ["2", "2"]
+  expect score(tab) == ["2", "2", "2"]
 }
 
 test "Undo and Redo move the baskets and the count, even in the middle of a move" {
@@ -30,10 +30,10 @@ test "Undo and Redo move the baskets and the count, even in the middle of a move
   wait(600ms)
   tab.click("Undo")
   wait(1s)
-  expect basket_floors(tab) == [4.0, 3.0, 5.0, 3.0, 2.0] and tab.texts(css("dd"))[0] == "0"
+  expect basket_floors(tab) == [4.0, 3.0, 5.0, 3.0, 2.0] and score(tab)[0] == "0"
   tab.click("Redo")
   wait(1s)
-  expect basket_floors(tab) == [5.0, 4.0, 1.0, 4.0, 3.0] and tab.texts(css("dd"))[0] == "1"
+  expect basket_floors(tab) == [5.0, 4.0, 1.0, 4.0, 3.0] and score(tab)[0] == "1"
 }
 
 test "Restart can be undone" {
@@ -41,9 +41,9 @@ test "Restart can be undone" {
   tab.click("Load the bread")
   tab.click("Restart")
   wait(1s)
-  expect basket_floors(tab) == [4.0, 3.0, 5.0, 3.0, 2.0] and tab.texts(css("dd"))[0] == "0"
+  expect basket_floors(tab) == [4.0, 3.0, 5.0, 3.0, 2.0] and score(tab)[0] == "0"
   tab.click("Undo")
-  expect tab.is_visible("Unload the bread") and tab.texts(css("dd"))[0] == "1"
+  expect tab.is_visible("Unload the bread") and score(tab)[0] == "1"
 }
 
 test "the win is shown once the picture has caught up, and the parcels then stay put" {
@@ -56,5 +56,5 @@ test "the win is shown once the picture has caught up, and the parcels then stay
   expect tab.is_visible("All delivered!") and tab.is_visible(role(:img, "3 of 3 stars"))
   expect tab.is_visible("2 transfers, and it can't be done in fewer.")
   tab.click(css(".parcel.bread"))
-  expect tab.texts(css("dd"))[0] == "2" and tab.is_visible("All delivered!")
+  expect score(tab)[0] == "2" and tab.is_visible("All delivered!")
 }

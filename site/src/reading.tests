@@ -1,5 +1,5 @@
 // Helpers that read the picture back, as a person looking at it would.
-import test_tabs { BrowserTab, css }
+import test_tabs { BrowserTab, css, wait }
 
 fn number(text: Str) -> F64 { text.to_float() else panic("`{text}` isn't a number") }
 
@@ -28,4 +28,15 @@ pub fn drawn_rope(tab: BrowserTab) -> F64 {
   }
 
   heights.chunks(2).list().sum(pair => 2.0 * (pair[0] - pair[1]))
+}
+
+// The figures under the story: the transfers, par, and the best score if there is one.
+pub fn score(tab: BrowserTab) -> List<Text> { tab.texts(css("section dd")) }
+
+// Clicks each of these parcels in the picture, and waits for the baskets to settle.
+pub fn play(tab: BrowserTab, items: Str) {
+  for item in items.words() {
+    tab.click(css(".parcel.{item}"))
+    wait(3s)
+  }
 }

@@ -14,3 +14,16 @@ pub fn Turn.after(self, at: Int) -> Turn? {
   pulls = building.transfer(at) catch _ { return none }
   Turn { building, route: @route + [at], pulls }
 }
+
+// Every turn of a saved game, from the start. What's saved could have been changed by hand, so this
+// stops at a transfer that the rules refuse, and short of a win.
+pub fn replay(start: Building, route: [Int]) -> List<Turn> {
+  var turns: List<Turn> = [Turn { building: start }]
+  for at in route {
+    next = turns[turns.size - 1].after(at) else break
+    if next.building.is_solved() { break }
+    turns.push(next)
+  }
+
+  turns
+}

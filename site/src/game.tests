@@ -1,0 +1,69 @@
+import test_tabs { css, open_tab, role }
+import ./reading { basket_floors, play, score }
+
+with test_tabs
+
+test "a win leads to the next house, and Back returns" {
+  tab = open_tab("/")
+  play(tab, "bread bread")
+  tab.click("Next house")
+  expect tab.address() == "/?house=2" and tab.texts(css("h2")) == ["No. 2 Locked Out"]
+  expect score(tab) == ["0", "3"] and tab.is_disabled("Undo")
+  tab.back()
+  expect tab.texts(css("h2")) == ["No. 1 Still Warm"] and score(tab) == ["0", "2", "2"]
+}
+
+test "a parcel that isn't level with its basket stays where it is, and says why" {
+  tab = open_tab("/?house=3")
+  play(tab, "cake")
+  expect tab.texts(css(".news p")) == ["Red is on floor 3, so it can't reach the cake."]
+  expect score(tab) == ["0", "5"] and basket_floors(tab) == [3.0, 2.0, 3.0, 3.0, 5.0]
+  expect tab.count(css(".ready")) == 1 and tab.count(css(".ready.geranium")) == 1
+}
+
+test "an unfinished game is there on the next visit, and can still be undone" {
+  tab = open_tab("/?house=2")
+  play(tab, "keys brick")
+  tab.visit("/")
+  expect tab.address() == "/?house=2" and score(tab) == ["2", "3"]
+  expect basket_floors(tab) == [2.0, 5.0, 3.0, 5.0, 1.0]
+  tab.click("Undo")
+  tab.reload()
+  expect score(tab) == ["1", "3"] and basket_floors(tab) == [2.0, 4.0, 2.0, 3.0, 5.0]
+}
+
+test "a slow win earns fewer stars, and only a better one replaces it" {
+  tab = open_tab("/?house=2")
+  play(tab, "keys keys keys brick keys")
+  expect tab.is_visible(role(:img, "2 of 3 stars"))
+  expect tab.is_visible("5 transfers. It can be done in 3.") and score(tab) == ["5", "3", "5"]
+  tab.click("Restart")
+  play(tab, "keys brick keys")
+  tab.click("Restart")
+  play(tab, "keys keys keys keys keys brick keys")
+  expect tab.is_visible(role(:img, "1 of 3 stars")) and score(tab) == ["7", "3", "3"]
+}
+
+test "two tabs keep each other's scores" {
+  (first, second) = (open_tab("/?house=1"), open_tab("/?house=2"))
+  play(first, "bread")
+  play(second, "keys brick")
+  play(first, "bread")
+  play(second, "keys")
+  first.visit("/?house=2")
+  second.visit("/?house=1")
+  expect score(first) == ["0", "3", "3"] and score(second) == ["0", "2", "2"]
+}
+
+test "an address that names no house opens the first" {
+  for asked in ["0", "-4", "dog", "1000000", "99999999999999999999999"] {
+    expect open_tab("/?house={asked}").texts(css("h2")) == ["No. 1 Still Warm"]
+  }
+}
+
+test "a saved game that has been tampered with is played as far as the rules allow" {
+  tab = open_tab("/?house=2")
+  tab.store(:local, "progress", `{"visits":[[2,{"route":[0,7,1]}]],"last_house":2}`)
+  tab.reload()
+  expect score(tab) == ["1", "3"]
+}
