@@ -14,6 +14,13 @@
 .tint-blue { --tint: #2f7fd6 }
 .tint-violet { --tint: #9357cf }
 
+/* The houses take turns at five colors. */
+.paint-1 { --wall: #e9b48c }
+.paint-2 { --wall: #b9cbb0 }
+.paint-3 { --wall: #e5b0a6 }
+.paint-4 { --wall: #e6ca92 }
+.paint-0 { --wall: #b5c3d4 }
+
 main {
   display: grid;
   grid-template: "stage heading" auto "stage panel" minmax(0, 1fr) / minmax(0, 1fr) 25rem;

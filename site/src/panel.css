@@ -1,6 +1,7 @@
 header { grid-area: heading; display: grid; gap: 0.5rem; padding: 0.9rem 1.4rem 0 }
 h1, h2, p, dl, dd, ul { margin: 0 }
-h1 { font-size: 1.05rem; font-style: italic; color: var(--primary-text) }
+.masthead { display: flex; align-items: center; margin-right: -0.5rem }
+h1 { flex: 1; font-size: 1.05rem; font-style: italic; color: var(--primary-text) }
 h2 { font-size: 1.7rem; line-height: 1.15 }
 h2 small { font-size: inherit; font-weight: 400; color: var(--muted-foreground) }
 .story { color: var(--muted-foreground); font-size: 0.95rem; line-height: 1.4 }

@@ -7,9 +7,12 @@ import ./parcel { Parcel }
 import ./stars { Stars }
 import ./words
 
-pub view Heading() {
+pub view Heading(children: view()) {
   <header>
-    <h1>"One Rope, Five Baskets"</h1>
+    <div class="masthead">
+      <h1>"One Rope, Five Baskets"</h1>
+      children()
+    </div>
     <h2><small>"No. {game.house.number} "</small>{game.house.name}</h2>
     <p class="story">{game.house.story}</p>
   </header>

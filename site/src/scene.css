@@ -14,8 +14,9 @@ svg { display: block; width: 100%; height: 100%; overflow: visible }
 .hour-3 { --sky-high: #8d7fc0; --sky-low: #ffbf8a; --sun: #ffdf9e; --cloud-opacity: 0.4; --town: #96749a; --far-window: #c9989f; --pavement: #86737c; --glass: #524a6e }
 .hour-0 { --sky-high: #33427a; --sky-low: #8080b5; --sun: #f6f1d8; --cloud-opacity: 0.14; --town: #3b4270; --far-window: #9a8c72; --pavement: #55566e; --glass: #343c5e }
 
-.paint-1 { --wall: #e9b48c }
-.paint-2 { --wall: #b9cbb0 }
-.paint-3 { --wall: #e5b0a6 }
-.paint-4 { --wall: #e6ca92 }
-.paint-0 { --wall: #b5c3d4 }
+/* Every light in the house comes on for a win. */
+.stage.festive { --glass: #f7c964 }
+
+@media (min-width: 52.01rem) {
+  .stage { padding: 0.5rem 2rem 0 }
+}

@@ -8,8 +8,13 @@ import ./rigging
 import ./scenery
 
 pub view Scene(house: House, building: Building, pose: Pose, is_won: Bool, on.transfer: Int) {
-  <div class="stage hour-{house.number % 4} paint-{house.number % 5}">
-    <svg viewBox={layout.view_box(house.top_floor())} role="img" aria-label="The house">
+  <div class="stage hour-{house.number % 4} paint-{house.number % 5}" class.festive={is_won}>
+    <svg
+      viewBox={layout.view_box(house.top_floor())}
+      preserveAspectRatio="xMidYMax meet"
+      role="img"
+      aria-label="The house"
+    >
       <scenery.Town/>
       <scenery.Facade house={house}/>
       for at, parcel in building.parcels key at {

@@ -11,7 +11,7 @@
 .sill { fill: color-mix(in srgb, var(--tint) 80%, #fff) }
 .course { fill: #fbf1de; opacity: 0.4 }
 .shade { fill: #3a1d10; opacity: 0.16 }
-.glass { fill: var(--glass) }
+.glass { fill: var(--glass); transition: fill 0.8s }
 .curtain { fill: #fff; opacity: 0.2 }
 .gleam { fill: none; stroke: #fff; stroke-width: 3; stroke-linecap: round; opacity: 0.14 }
 

@@ -31,3 +31,9 @@ test "a far house isn't trivial, and is the same at each visit" {
   expect house_at(13) == house_at(13) and house_at(13).start != house_at(14).start
   expect house_at(999_999).par >= 9
 }
+
+test "the house of the day changes at the player's midnight" {
+  // This is 02:00 UTC on January 9, 2027, which is still January 8 in New York.
+  now = Moment.checked_from_ms(1_799_460_000_000) else panic("that's a valid time")
+  expect number_of_the_day(now, 0) == 20827 and number_of_the_day(now, -300) == 20826
+}

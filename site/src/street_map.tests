@@ -1,0 +1,47 @@
+import test_tabs { css, open_tab, wait }
+import ./reading { play, score }
+
+with test_tabs
+
+test "the street shows the stars that each house has earned, and opens the one that's chosen" {
+  tab = open_tab("/")
+  play(tab, "bread bread")
+  tab.click("Next house")
+  play(tab, "keys keys keys brick keys")
+  tab.click("Houses")
+  expect tab.texts(css(".total")) == ["5 of 36 stars"] and tab.count(css("svg.lit")) == 2
+  for (number, stars) in [(1, 3), (2, 2), (3, 0)] {
+    expect tab.attribute(css("nav a:nth-child({number}) .stars"), "aria-label")
+      == "{stars} of 3 stars"
+  }
+
+  tab.click(css("nav a:nth-child(4)"))
+  expect tab.texts(css("h2")) == ["No. 4 A Small Dog"] and score(tab) == ["0", "6"]
+}
+
+test "choosing the house that's open keeps its game" {
+  tab = open_tab("/?house=2")
+  play(tab, "keys")
+  tab.click("Houses")
+  tab.click(css("nav a[aria-current]"))
+  expect tab.count(css("dialog")) == 0 and score(tab) == ["1", "3"]
+}
+
+test "walking on leads to the first far house that isn't solved" {
+  tab = open_tab("/")
+  tab.store(:local, "progress", `{"visits":[[13,{"best":20}],[14,{"route":[0]}]]}`)
+  tab.click("Houses")
+  tab.click("Walk on to No. 14")
+  expect tab.texts(css("h2 small")) == ["No. 14"]
+}
+
+test "today's house is a different one tomorrow" {
+  tab = open_tab("/")
+  tab.click("Houses")
+  tab.click("Today's house")
+  today = tab.address()
+  wait(24h)
+  tab.click("Houses")
+  tab.click("Today's house")
+  expect tab.address() != today and score(tab)[0] == "0"
+}
