@@ -1,5 +1,4 @@
 import icons { Icon }
-import ./game
 import ./panel { Heading, Panel }
 import ./scene { Scene }
 import ./street_map { StreetMap }
@@ -13,13 +12,7 @@ view Page() {
         <Icon name={icons.building_2}/>"Houses"
       </button>
     </Heading>
-    <Scene
-      house={game.house}
-      building={game.building}
-      pose={game.pose}
-      is_won={game.is_won}
-      on.transfer={game.transfer(value)}
-    />
+    <Scene/>
     <Panel/>
     if @shows_street { <StreetMap on.close={@shows_street = false}/> }
   </main>

@@ -6,6 +6,7 @@
 .ready:hover .halo { opacity: 1 }
 .badge-disc { fill: #33262a; stroke: #fff; stroke-width: 1.6 }
 .weight { fill: #fff; font-size: 17px; font-weight: 700; text-anchor: middle }
+.pointer { fill: #ffd23e; stroke: #3a2923; stroke-width: 2.5; stroke-linejoin: round }
 
 .lamplight { fill: #ffd98a }
 .happy .lamplight { fill: #ffeeb8 }
@@ -17,6 +18,7 @@
   .body { transition: scale 0.15s }
   .ready:hover .body { scale: 1.12 }
   .ready .halo { transform-origin: 0 -19px; animation: breathe 1.1s ease-in-out infinite alternate }
+  .pointer { animation: drift 0.35s ease-in-out infinite alternate }
   .wish, .heart { animation: drift 1.8s ease-in-out infinite alternate }
 }
 

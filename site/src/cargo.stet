@@ -15,7 +15,7 @@ fn placement(parcels: [Parcel], at: Int, spot: Spot) -> Text {
   "translate({on_sill + (in_basket - on_sill) * spot.aboard} {layout.sill_y(spot.floor) - hop})"
 }
 
-pub view Cargo(parcels: [Parcel], at: Int, spot: Spot, is_ready: Bool, ...g) {
+pub view Cargo(parcels: [Parcel], at: Int, spot: Spot, is_ready: Bool, is_hinted: Bool, ...g) {
   live item = parcels[at].item
 
   <g
@@ -31,6 +31,9 @@ pub view Cargo(parcels: [Parcel], at: Int, spot: Spot, is_ready: Bool, ...g) {
     <g class="body"><ItemArt item={@item}/></g>
     <circle class="badge-disc" cx="9" cy="-47" r="11.5"/>
     <text class="weight" x="9" y="-41">"{@item.pounds}"</text>
+    if is_hinted {
+      <path class="pointer" d="M0 -58 L-17 -78 H-7 V-96 H7 V-78 H17 Z"/>
+    }
   </g>
 }
 

@@ -2,6 +2,7 @@
 import router
 import storage
 import extra/undo { History }
+import ./advice { Advice, advise }
 import ./house { Number }
 import ./progress { Progress }
 import ./street
@@ -17,8 +18,9 @@ var turn = Turn { building: @house.start }
 var history = History<Turn>.new()
 var motion = Playback(@house.start)
 
-// The answer to something that changed nothing. It's shown until the next change.
-var remark: Text? = none
+// The player asked for something that changed nothing, and the answer shows until the next change.
+type Question = hint | refused(at: Int)
+var question: Question? = none
 
 pub live building = @turn.building
 pub live transfers = @turn.route.size
@@ -30,7 +32,31 @@ pub live can_redo = @history.can_redo()
 
 // The cheering waits until the picture has caught up.
 pub live is_won = @building.is_solved() and not @is_moving
-pub live news: List<Text> = if @remark is some(remark) { [remark] } else { words.report(@turn) }
+
+// Finding advice takes a search, so it isn't done unless it may be shown.
+live advice: Advice? = if @question == :hint or @progress.warns_of_dead_ends {
+  advise(@house.start, @turn)
+} else {
+  none
+}
+
+pub live hinted: Int? = if @question == :hint and @advice is some(:transfer(at, _)) {
+  at
+} else {
+  none
+}
+
+pub live steps_back: Int? = if not @is_moving and @advice is some(:back_up(count)) {
+  count
+} else {
+  none
+}
+
+pub live news: List<Text> = match (@question, @advice) {
+  (some(:refused(at)), _) => [words.why_refused(@building, at)]
+  (some(:hint), some(:transfer(at, left))) => words.hint(@building.parcels[at], left)
+  else => words.report(@turn)
+}
 
 fn number_in_address() -> Number? { Number.of(try (try router.query("house")).to_int()) }
 
@@ -54,7 +80,7 @@ fn enter(number: Number) {
   @history.clear()
   for earlier in turns { @history.record(earlier) }
   @motion = Playback(@building)
-  @remark = none
+  @question = none
   @saved.change(it => it.last_house = number)
 }
 
@@ -63,7 +89,7 @@ pub action transfer(at: Int) {
 
   if @building.is_solved() { return }
   next = @turn.after(at) else {
-    @remark = words.why_refused(@building, at)
+    @question = :refused(at)
     return
   }
 
@@ -79,6 +105,14 @@ pub action transfer(at: Int) {
 pub fn undo() {
   if @history.undo(edit @turn) { show_jump() }
 }
+
+pub fn back_up() {
+  for _ in 0..(@steps_back else 0) { undo() }
+}
+
+pub fn ask_for_hint() { @question = :hint }
+
+pub fn set_warnings(is_on: Bool) { @saved.change(it => it.warns_of_dead_ends = is_on) }
 
 pub fn redo() {
   if @history.redo(edit @turn) { show_jump() }
@@ -98,7 +132,7 @@ fn show_jump() {
 }
 
 fn note_change() {
-  @remark = none
+  @question = none
   (number, now) = (@house.number, copy @turn)
   @saved.change(it => it.record(number, now))
 }

@@ -21,6 +21,7 @@ li { display: flex; align-items: center; gap: 0.7rem; margin: 0 }
 .delivered small { color: light-dark(#1d7535, #7fd694); font-weight: 600 }
 li button { width: 5.2rem; border: 2px solid var(--tint) }
 li button.out-of-reach { border: 1px dashed var(--border); background: none; box-shadow: none; color: var(--muted-foreground); cursor: not-allowed }
+li button.hinted { background: #ffd95e; color: #2b1d1a }
 
 .news { padding: 0.65rem 0.85rem; border-radius: var(--radius); background: var(--muted); font-size: 0.9rem; line-height: 1.4 }
 .news p:first-child { font-weight: 600 }
@@ -30,6 +31,10 @@ h3 { margin: 0; font-size: 1.4rem }
 
 .tools { display: flex; gap: 0.4rem }
 .tools button { flex: 1; padding-inline: 0.3rem; gap: 0.3rem }
+
+.dead-end { display: flex; align-items: center; gap: 0.75rem; padding: 0.6rem 0.85rem; border-radius: var(--radius); background: light-dark(#fde0d7, #4d261c); font-size: 0.9rem; line-height: 1.3 }
+.dead-end button { flex: none; background: var(--background) }
+.setting { margin-top: auto; color: var(--muted-foreground); font-size: 0.85rem }
 
 @media (max-width: 52rem) {
   header { padding: 0.6rem 1rem 0.75rem; gap: 0.25rem }

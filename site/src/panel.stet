@@ -33,9 +33,19 @@ pub view Panel() {
       </ul>
     }
     <Tools/>
+    if game.steps_back is some(count) { <DeadEnd count={count}/> }
     <div class="news" role="status">
       for i, line in game.news key i { <p>{line}</p> }
     </div>
+    <label class="setting">
+      <input
+        type="checkbox"
+        role="switch"
+        checked={game.progress.warns_of_dead_ends}
+        on.change={game.set_warnings(checked)}
+      />
+      "Warn me at dead ends"
+    </label>
   </section>
 }
 
@@ -50,6 +60,16 @@ view Tools() {
     <button disabled={game.transfers == 0} on.click={game.start_over()}>
       <Icon name={icons.rotate_ccw}/>"Restart"
     </button>
+    <button disabled={game.building.is_solved()} on.click={game.ask_for_hint()}>
+      <Icon name={icons.lightbulb}/>"Hint"
+    </button>
+  </div>
+}
+
+view DeadEnd(count: Int) {
+  <div class="dead-end" role="alert">
+    <p><b>"Dead end. "</b>"The deliveries can't all be made from here."</p>
+    <button class="small" on.click={game.back_up()}>"Back up {count}"</button>
   </div>
 }
 
@@ -77,6 +97,7 @@ view ParcelRow(at: Int, parcel: Parcel) {
       <small>{words.whereabouts(parcel)}</small>
     </div>
     <button
+      class.hinted={game.hinted == at}
       class.out-of-reach={not @is_ready}
       aria-label="{words.verb(parcel)} the {parcel.item.name}"
       on.click={game.transfer(at)}

@@ -1,5 +1,5 @@
 import test_tabs { css, open_tab, role, wait }
-import ./reading { basket_floors, score }
+import ./reading { basket_floors, play, score }
 
 with test_tabs
 
@@ -57,4 +57,47 @@ test "the win is shown once the picture has caught up, and the parcels then stay
   expect tab.is_visible("2 transfers, and it can't be done in fewer.")
   tab.click(css(".parcel.bread"))
   expect score(tab)[0] == "2" and tab.is_visible("All delivered!")
+}
+
+test "a hint points at one parcel, until something changes" {
+  tab = open_tab("/?house=2")
+  tab.click("Hint")
+  expect tab.texts(css(".news p")) == ["Load the keys.", "You can finish in 3 more transfers."]
+  expect tab.count(css(".pointer")) == 1 and tab.count(css(".keys .pointer")) == 1
+  expect tab.attribute(css(".hinted"), "aria-label") == "Load the keys"
+  play(tab, "keys")
+  expect tab.count(css(".pointer")) == 0
+}
+
+test "the hints alone solve the hardest house in par" {
+  tab = open_tab("/?house=12")
+  tab.set_frame_rate(4)
+  for _ in 0..20 {
+    tab.click("Hint")
+    tab.click(css(".hinted"))
+    wait(500ms)
+  }
+
+  wait(5s)
+  expect tab.is_visible(role(:img, "3 of 3 stars")) and score(tab) == ["20", "20", "20"]
+}
+
+test "a dead end is announced, with a way back to the last position that can be won" {
+  tab = open_tab("/?house=2")
+  play(tab, "keys keys")
+  expect tab.count(css(".dead-end")) == 0
+  play(tab, "brick brick")
+  tab.click("Back up 2")
+  wait(1s)
+  expect tab.count(css(".dead-end")) == 0 and score(tab)[0] == "2"
+}
+
+test "with the warnings off, only a hint tells of a dead end" {
+  tab = open_tab("/?house=2")
+  tab.click("Warn me at dead ends")
+  tab.reload()
+  play(tab, "brick")
+  expect tab.count(css(".dead-end")) == 0
+  tab.click("Hint")
+  expect tab.is_visible("Back up 1")
 }

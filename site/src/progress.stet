@@ -8,7 +8,12 @@ import ./turn { Turn }
 pub data Visit { best: Size? = none, route: List<Int> = [] }
 Visit is Json
 
-pub data Progress { visits: Map<Int, Visit> = Map(), last_house: Number = 1 }
+pub data Progress {
+  visits: Map<Int, Visit> = Map(),
+  last_house: Number = 1,
+  warns_of_dead_ends: Bool = true,
+}
+
 Progress is Json
 
 pub fn Progress.visit(self, number: Int) -> Visit { @visits.get(number) else Visit {} }

@@ -1,47 +1,62 @@
 // The whole picture, from the back to the front.
-import ./building { Building }
 import ./cargo { Cargo, Neighbor }
-import ./house { House }
+import ./game
 import ./layout
-import ./pose { Pose }
 import ./rigging
 import ./scenery
+import ./words
 
-pub view Scene(house: House, building: Building, pose: Pose, is_won: Bool, on.transfer: Int) {
-  <div class="stage hour-{house.number % 4} paint-{house.number % 5}" class.festive={is_won}>
+pub view Scene() {
+  live top_floor = game.house.top_floor()
+
+  <div
+    class="stage hour-{game.house.number % 4} paint-{game.house.number % 5}"
+    class.festive={game.is_won}
+  >
     <svg
-      viewBox={layout.view_box(house.top_floor())}
+      viewBox={layout.view_box(@top_floor)}
       preserveAspectRatio="xMidYMax meet"
       role="img"
-      aria-label="The house"
+      aria-label={words.describe(game.building)}
     >
       <scenery.Town/>
-      <scenery.Facade house={house}/>
-      for at, parcel in building.parcels key at {
-        floor = parcel.home else continue
-        <Neighbor
-          parcels={building.parcels}
-          at={at}
-          floor={floor}
-          variety={house.number + at}
-          is_happy={parcel.is_delivered()}
-        />
+      <scenery.Facade house={game.house}/>
+      <Neighbors/>
+      for bay, basket in game.building.baskets key bay {
+        <rigging.Track bay={bay} basket={basket}/>
       }
-      for bay, basket in building.baskets key bay { <rigging.Track bay={bay} basket={basket}/> }
-      <rigging.Rope floors={pose.floors} top_floor={house.top_floor()}/>
-      for at, spot in pose.spots key at {
-        <Cargo
-          parcels={building.parcels}
-          at={at}
-          spot={spot}
-          is_ready={building.can_transfer(at) and not building.is_solved()}
-          on.click={on.transfer(at)}
-        />
+      <rigging.Rope floors={game.pose.floors} top_floor={@top_floor}/>
+      <Parcels/>
+      for bay, basket in game.building.baskets key bay {
+        <rigging.Wicker bay={bay} floor={game.pose.floors[bay]} pounds={basket.pounds}/>
       }
-      for bay, basket in building.baskets key bay {
-        <rigging.Wicker bay={bay} floor={pose.floors[bay]} pounds={basket.pounds}/>
-      }
-      if is_won { <scenery.Confetti top={layout.roof_y(house.top_floor())}/> }
+      if game.is_won { <scenery.Confetti top={layout.roof_y(@top_floor)}/> }
     </svg>
   </div>
+}
+
+view Neighbors() {
+  for at, parcel in game.building.parcels key at {
+    floor = parcel.home else continue
+    <Neighbor
+      parcels={game.building.parcels}
+      at={at}
+      floor={floor}
+      variety={game.house.number + at}
+      is_happy={parcel.is_delivered()}
+    />
+  }
+}
+
+view Parcels() {
+  for at, spot in game.pose.spots key at {
+    <Cargo
+      parcels={game.building.parcels}
+      at={at}
+      spot={spot}
+      is_ready={game.building.can_transfer(at) and not game.building.is_solved()}
+      is_hinted={game.hinted == at}
+      on.click={game.transfer(at)}
+    />
+  }
 }

@@ -62,10 +62,28 @@ pub fn verb(parcel: Parcel) -> Str {
   if parcel.place == :basket { "Unload" } else { "Load" }
 }
 
+pub fn hint(parcel: Parcel, left: Int) -> List<Text> {
+  [
+    "{verb(parcel)} the {parcel.item.name}.",
+    "You can finish in {left.with_noun("more transfer", "more transfers")}.",
+  ]
+}
+
 pub fn verdict(house: House, transfers: Int) -> Text {
   if transfers <= house.par {
     return "{transfers} transfers, and it can't be done in fewer."
   }
 
   "{transfers} transfers. It can be done in {house.par}."
+}
+
+// The picture in words, for someone who can't see it.
+pub fn describe(building: Building) -> Text {
+  var text = "A house with a friction of {building.friction} lb."
+  for bay, basket in building.baskets {
+    text.add(" {weighed(building, bay)} is on floor {basket.floor},")
+    text.add(" with stops at {basket.lowest} and {basket.highest}.")
+  }
+
+  text
 }

@@ -32,3 +32,13 @@ test "when nothing moves, it says whether friction or the stops are the reason" 
 test "a refusal says where the basket is" {
   expect why_refused(houses[2].start, 0) == "Red is on floor 3, so it can't reach the cake."
 }
+
+test "the picture's description has each basket's weight, floor and stops" {
+  expect describe(played(2, [0]).building)
+    == "A house with a friction of 1 lb."
+      + " Red (5 lb) is on floor 2, with stops at 2 and 5."
+      + " Yellow (1 lb) is on floor 4, with stops at 3 and 5."
+      + " Green (4 lb) is on floor 2, with stops at 2 and 4."
+      + " Blue (2 lb) is on floor 3, with stops at 1 and 5."
+      + " Violet (2 lb) is on floor 5, with stops at 1 and 5."
+}
