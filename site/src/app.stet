@@ -1,19 +1,45 @@
+// One Rope, Five Baskets. This file puts the page together, and opens its dialogs.
 import icons { Icon }
+import widgets/shortcuts
+import ./commands { Order }
+import ./game
+import ./help { Help }
 import ./panel { Heading, Panel }
 import ./scene { Scene }
 import ./street_map { StreetMap }
 
-var shows_street = false
+type Overlay = street | help
+
+var overlay: Overlay? = none
+var listener = shortcuts.Listener()
+
+fn obey(order: Order) {
+  match order {
+    :transfer(at) => game.transfer(at)
+    :undo => game.undo()
+    :redo => game.redo()
+    :restart => game.start_over()
+    :hint => game.ask_for_hint()
+    :street => @overlay = :street
+    :help => @overlay = :help
+  }
+}
 
 view Page() {
-  <main>
+  <main on.keydown={if @listener.press(event, commands.all) is some(order) { obey(order) }}>
     <Heading>
-      <button class="ghost small" on.click={@shows_street = true}>
+      <button class="ghost small" on.click={obey(:street)}>
         <Icon name={icons.building_2}/>"Houses"
+      </button>
+      <button class="ghost small icon" aria-label="How to play" on.click={obey(:help)}>
+        <Icon name={icons.circle_question_mark}/>
       </button>
     </Heading>
     <Scene/>
     <Panel/>
-    if @shows_street { <StreetMap on.close={@shows_street = false}/> }
+    if @overlay == :street { <StreetMap on.close={@overlay = none}/> }
+    if @overlay == :help {
+      <Help on.close={@overlay = none}><shortcuts.Sheet commands={commands.all}/></Help>
+    }
   </main>
 }

@@ -55,3 +55,22 @@ test "a double click is one transfer" {
   wait(3s)
   expect tab.texts(css(".tint-green .pounds")) == ["5 lb"]
 }
+
+test "pointing at a parcel shows where the baskets would go, and moves nothing" {
+  tab = open_tab("/?house=2")
+  tab.hover(css(".parcel.brick"))
+  expect tab.count(css(".forecast")) == 4
+  foreseen =
+    ["yellow", "green", "blue", "violet"].map(color => floor_of(tab, ".forecast.tint-{color}"))
+  expect foreseen == [5.0, 3.0, 5.0, 1.0] and basket_floors(tab) == [2.0, 4.0, 2.0, 3.0, 5.0]
+  tab.hover(css("h2"))
+  expect tab.count(css(".forecast")) == 0
+  tab.focus("Load the brick")
+  expect tab.count(css(".forecast")) == 4
+}
+
+test "dragging a parcel to its basket loads it too" {
+  tab = open_tab("/")
+  tab.drag(css(".parcel.bread"), css(".track.tint-green"))
+  expect tab.texts(css(".tint-green .pounds")) == ["5 lb"]
+}

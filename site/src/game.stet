@@ -3,6 +3,7 @@ import router
 import storage
 import extra/undo { History }
 import ./advice { Advice, advise }
+import ./building { Building }
 import ./house { Number }
 import ./progress { Progress }
 import ./street
@@ -22,6 +23,9 @@ var motion = Playback(@house.start)
 type Question = hint | refused(at: Int)
 var question: Question? = none
 
+// The parcel that the pointer or the keyboard's focus is on.
+var aimed: Int? = none
+
 pub live building = @turn.building
 pub live transfers = @turn.route.size
 pub live pose = @motion.pose()
@@ -32,6 +36,13 @@ pub live can_redo = @history.can_redo()
 
 // The cheering waits until the picture has caught up.
 pub live is_won = @building.is_solved() and not @is_moving
+
+// What the transfer that's aimed at would lead to.
+pub live foreseen: Building? = if @aimed is some(at) and not @is_moving and not @is_won {
+  @turn.after(at)?.building
+} else {
+  none
+}
 
 // Finding advice takes a search, so it isn't done unless it may be shown.
 live advice: Advice? = if @question == :hint or @progress.warns_of_dead_ends {
@@ -81,6 +92,7 @@ fn enter(number: Number) {
   for earlier in turns { @history.record(earlier) }
   @motion = Playback(@building)
   @question = none
+  @aimed = none
   @saved.change(it => it.last_house = number)
 }
 
@@ -110,6 +122,8 @@ pub fn back_up() {
   for _ in 0..(@steps_back else 0) { undo() }
 }
 
+pub fn aim(at: Int?) { @aimed = at }
+
 pub fn ask_for_hint() { @question = :hint }
 
 pub fn set_warnings(is_on: Bool) { @saved.change(it => it.warns_of_dead_ends = is_on) }
@@ -133,6 +147,7 @@ fn show_jump() {
 
 fn note_change() {
   @question = none
+  @aimed = none
   (number, now) = (@house.number, copy @turn)
   @saved.change(it => it.record(number, now))
 }

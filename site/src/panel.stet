@@ -96,11 +96,16 @@ view ParcelRow(at: Int, parcel: Parcel) {
       <b>"{parcel.item.title()}, {parcel.item.pounds} lb"</b>
       <small>{words.whereabouts(parcel)}</small>
     </div>
+    <kbd class="wide-only" aria-hidden="true">"{at + 1}"</kbd>
     <button
       class.hinted={game.hinted == at}
       class.out-of-reach={not @is_ready}
       aria-label="{words.verb(parcel)} the {parcel.item.name}"
       on.click={game.transfer(at)}
+      on.pointermove={game.aim(at)}
+      on.pointerleave={game.aim(none)}
+      on.focus={game.aim(at)}
+      on.blur={game.aim(none)}
     >
       {words.verb(parcel)}
     </button>

@@ -19,3 +19,7 @@
 
 /* A basket is drawn in front of its parcels, and lets presses through to them. */
 .basket { pointer-events: none }
+
+.forecast { pointer-events: none; stroke: color-mix(in srgb, var(--tint) 75%, #000); stroke-linecap: round; stroke-linejoin: round }
+.outline { fill: #fffd; stroke-width: 2.5; stroke-dasharray: 6 5 }
+.arrow { fill: none; stroke-width: 5 }

@@ -73,3 +73,18 @@ pub view Wicker(bay: Int, floor: F64, pounds: Int) {
     <text class="pounds" y="23.5">"{pounds}"<tspan>" lb"</tspan></text>
   </g>
 }
+
+// The outline of a basket at the floor where it would come to rest, with an arrow for its
+// direction.
+pub view Ghost(bay: Int, from: Int, basket: Basket) {
+  <g
+    class="forecast tint-{Color.all[bay].name}"
+    transform="translate({basket_x(bay)} {sill_y(F64(basket.floor))})"
+  >
+    <path class="outline" d="M-37 -2 H37 L31 25 Q30 30 25 30 H-25 Q-30 30 -31 25 Z"/>
+    <path
+      class="arrow"
+      d={if basket.floor < from { "M-11 8 L0 20 L11 8" } else { "M-11 20 L0 8 L11 20" }}
+    />
+  </g>
+}

@@ -30,6 +30,7 @@ pub view Scene() {
       for bay, basket in game.building.baskets key bay {
         <rigging.Wicker bay={bay} floor={game.pose.floors[bay]} pounds={basket.pounds}/>
       }
+      <Ghosts/>
       if game.is_won { <scenery.Confetti top={layout.roof_y(@top_floor)}/> }
     </svg>
   </div>
@@ -57,6 +58,19 @@ view Parcels() {
       is_ready={game.building.can_transfer(at) and not game.building.is_solved()}
       is_hinted={game.hinted == at}
       on.click={game.transfer(at)}
+      on.pointerleave={game.aim(none)}
+      // With these two, a parcel keeps the pointer, so dragging it to its basket ends in a click.
+      on.pointerdown={}
+      on.pointermove={game.aim(at)}
     />
+  }
+}
+
+view Ghosts() {
+  if game.foreseen is some(next) {
+    for bay, basket in next.baskets key bay {
+      from = game.building.baskets[bay].floor
+      if basket.floor != from { <rigging.Ghost bay={bay} from={from} basket={basket}/> }
+    }
   }
 }

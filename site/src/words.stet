@@ -17,6 +17,7 @@ pub fn report(turn: Turn) -> List<Text> {
     :window(floor) => "{parcel.item.title()} left on floor {floor}."
   }
 
+  if turn.building.is_solved() { return [news, "That's everything."] }
   if turn.pulls.is_empty() { return [news, why_still(turn.building)] }
   [news] + turn.pulls.map(pull => describe_pull(pull, turn.building))
 }

@@ -19,10 +19,10 @@ test "each pull gets a line, with the weights that caused it" {
 }
 
 test "when nothing moves, it says whether friction or the stops are the reason" {
-  expect report(played(2, [0, 1, 0])) == [
-    "Keys delivered to floor 5.",
-    "Nothing moves: no basket with room to sink outweighs one with room to rise.",
-  ]
+  low = rope.Basket { pounds: 9, floor: 1, lowest: 1, highest: 5 }
+  high = rope.Basket { ..low, pounds: 1, floor: 5 }
+  expect why_still(Building([low, high], [], 0))
+    == "Nothing moves: no basket with room to sink outweighs one with room to rise."
   expect report(played(2, [0, 0])) == [
     "Keys left on floor 3.",
     "Nothing moves: Violet outweighs Yellow by 1 lb, and friction holds that.",
@@ -41,4 +41,8 @@ test "the picture's description has each basket's weight, floor and stops" {
       + " Green (4 lb) is on floor 2, with stops at 2 and 4."
       + " Blue (2 lb) is on floor 3, with stops at 1 and 5."
       + " Violet (2 lb) is on floor 5, with stops at 1 and 5."
+}
+
+test "the last delivery ends the story" {
+  expect report(played(2, [0, 1, 0])) == ["Keys delivered to floor 5.", "That's everything."]
 }

@@ -1,0 +1,43 @@
+// The dialog that explains the rules.
+import icons { Icon }
+import widgets/dialog
+
+pub view Help(on.close, children: view()) {
+  <dialog.Dialog class="help" aria-label="How to play" on.close={on.close()}>
+    <header>
+      <h2>"How to play"</h2>
+      <button class="ghost icon" aria-label="Close" on.click={on.close()}>
+        <Icon name={icons.x}/>
+      </button>
+    </header>
+    <p>"Get each parcel to the neighbor who's wishing for it, in as few transfers as you can."</p>
+    <ol>
+      <li>
+        <b>"Move one parcel. "</b>
+        "It goes between a basket and the window on its left, whose sill has the basket's color. "
+        "The two have to be level."
+      </li>
+      <li>
+        <b>"The heaviest sinks, and lifts the lightest. "</b>
+        "They move by the same number of floors, until one meets a stop. Then the rest settle in turn. "
+        "Of two that weigh the same, the left one goes first."
+      </li>
+      <li>
+        <b>"Friction holds small differences. "</b>
+        "A pair moves only if their weights differ by more than the number on the sign."
+      </li>
+      <li>
+        <b>"Height is your only fuel. "</b>
+        "Nothing rises unless something heavier sinks, so you can run out. Undo costs nothing."
+      </li>
+    </ol>
+    <p>
+      "Point at a parcel to see where the baskets would go. Par is the fewest transfers possible, and "
+      "earns three stars. Up to half as many again, rounded up, earns two."
+    </p>
+    <div class="wide-only">
+      <h3>"Keys"</h3>
+      children()
+    </div>
+  </dialog.Dialog>
+}
