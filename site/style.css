@@ -23,10 +23,10 @@
 
 main {
   display: grid;
-  grid-template: "stage heading" auto "stage panel" minmax(0, 1fr) / minmax(0, 1fr) 25rem;
+  grid-template: "stage heading" auto "stage panel" minmax(0, 1fr) / minmax(0, 1fr) min(25rem, 48vw);
   height: 100dvh;
 }
 
-@media (max-width: 52rem) {
+@media (max-width: 52rem) and (orientation: portrait) {
   main { grid-template: "heading" auto "stage" auto "panel" 1fr / minmax(0, 1fr); height: auto; min-height: 100dvh }
 }

@@ -79,7 +79,7 @@ pub const houses: List<House> = [
   House {
     number: 4,
     name: "A Small Dog",
-    story: "Bread, keys and Biscuit, who would like his walk. All three are going down, and the order is everything.",
+    story: "Bread, keys and Biscuit, who would like his walk. All three are going down, and the order matters.",
     par: 6,
     start: Building(
       [
@@ -143,7 +143,7 @@ pub const houses: List<House> = [
   House {
     number: 7,
     name: "Market Day",
-    story: "Everyone bought something for someone else. One basket can carry two things at once, and here it will have to.",
+    story: "Everyone bought something for someone else. Luckily, a basket can carry two things at once.",
     par: 10,
     start: Building(
       [
@@ -166,7 +166,7 @@ pub const houses: List<House> = [
   House {
     number: 8,
     name: "Breakfast Upstairs",
-    story: "The bread has to climb two floors, and the only thing heavy enough to lift it is wagging its tail.",
+    story: "The bread has to climb two floors, and the best counterweight in the house is wagging its tail.",
     par: 10,
     start: Building(
       [
@@ -188,7 +188,7 @@ pub const houses: List<House> = [
   House {
     number: 9,
     name: "Sunday Lunch",
-    story: "Fish first, cake after, and the dog well away from both. The geranium is going to see a good deal of the building.",
+    story: "Fish for the first floor, cake for the second, and the dog well away from both. The geranium is going to see a good deal of the building.",
     par: 12,
     start: Building(
       [

@@ -36,8 +36,21 @@ h3 { margin: 0; font-size: 1.4rem }
 .dead-end button { flex: none; background: var(--background) }
 .setting { margin-top: auto; color: var(--muted-foreground); font-size: 0.85rem }
 
+/* On a phone the parcels are a row of tiles, so that they stay on the screen with the picture. */
 @media (max-width: 52rem) {
-  header { padding: 0.6rem 1rem 0.75rem; gap: 0.25rem }
-  h2 { font-size: 1.4rem }
-  section { padding-inline: 1rem }
+  header { padding: 0.4rem 0.9rem 0.6rem; gap: 0.15rem }
+  h2 { font-size: 1.3rem }
+  .story { font-size: 0.85rem; line-height: 1.3 }
+  section { gap: 0.55rem; padding: 0.2rem 0.9rem 1rem }
+  dl { justify-content: center; padding: 0.1rem 0; border-top: 0 }
+  dd { font-size: 1.2rem }
+
+  ul { display: flex; justify-content: center; gap: 0.25rem }
+  li { position: relative; flex: 0 1 5.5rem; flex-direction: column; gap: 0.15rem; min-width: 0; font-size: 0.8rem }
+  li button { width: 100%; min-height: 2.5rem; padding-inline: 0; font-size: 0.8rem }
+  li button::after { content: ""; position: absolute; inset: 0 }
+  .about span, .about small { position: absolute; width: 1px; height: 1px; overflow: hidden; clip-path: inset(50%) }
+  .delivered b::after { content: " ✓"; color: light-dark(#1d7535, #7fd694) }
+  kbd { display: none }
+  .victory { padding: 0.7rem }
 }

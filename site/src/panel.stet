@@ -93,10 +93,10 @@ view ParcelRow(at: Int, parcel: Parcel) {
   <li class="tint-{Color.all[parcel.bay].name}" class.delivered={parcel.is_delivered()}>
     <span class="tile"><ItemIcon item={parcel.item}/></span>
     <div class="about">
-      <b>"{parcel.item.title()}, {parcel.item.pounds} lb"</b>
+      <b><span>"{parcel.item.title()}, "</span>"{parcel.item.pounds} lb"</b>
       <small>{words.whereabouts(parcel)}</small>
     </div>
-    <kbd class="wide-only" aria-hidden="true">"{at + 1}"</kbd>
+    <kbd aria-hidden="true">"{at + 1}"</kbd>
     <button
       class.hinted={game.hinted == at}
       class.out-of-reach={not @is_ready}

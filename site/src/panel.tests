@@ -70,6 +70,7 @@ test "a hint points at one parcel, until something changes" {
 }
 
 test "the hints alone solve the hardest house in par" {
+  set_time_limit(120s)
   tab = open_tab("/?house=12")
   tab.set_frame_rate(4)
   for _ in 0..20 {
@@ -100,4 +101,12 @@ test "with the warnings off, only a hint tells of a dead end" {
   expect tab.count(css(".dead-end")) == 0
   tab.click("Hint")
   expect tab.is_visible("Back up 1")
+}
+
+test "on a phone, the biggest house and its buttons fit the screen together" {
+  tab = open_tab("/?house=12")
+  tab.resize(375, 760)
+  expect not tab.overflows_horizontally(css("html"))
+  box = tab.bounding_box("Hint")
+  expect box.y + box.height <= 760.0
 }

@@ -23,3 +23,10 @@
 .forecast { pointer-events: none; stroke: color-mix(in srgb, var(--tint) 75%, #000); stroke-linecap: round; stroke-linejoin: round }
 .outline { fill: #fffd; stroke-width: 2.5; stroke-dasharray: 6 5 }
 .arrow { fill: none; stroke-width: 5 }
+
+/* The picture is small on a phone, so the number takes the whole tag. */
+@media (max-width: 36rem) {
+  .pounds { font-size: 28px; translate: 0 3px }
+  .pounds tspan { font-size: 0 }
+  .tag { scale: 1 1.15; translate: 0 -2px }
+}

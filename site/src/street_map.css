@@ -4,7 +4,7 @@ h2, p { margin: 0 }
 h2 { font-size: 1.4rem }
 .total { color: var(--muted-foreground) }
 
-nav { display: grid; grid-template-columns: repeat(auto-fill, minmax(6.9rem, 1fr)); gap: 0.5rem; margin-block: 0.75rem }
+nav { display: grid; grid-template-columns: repeat(auto-fill, minmax(min(6.9rem, 30%), 1fr)); gap: 0.5rem; margin-block: 0.75rem }
 nav a { display: grid; grid-template-rows: auto 1fr auto; justify-items: center; gap: 0.3rem; padding: 0.6rem; border: 2px solid transparent; border-radius: var(--radius); color: inherit; text-align: center; text-decoration: none }
 nav a:hover { background: var(--muted) }
 nav a[aria-current] { border-color: var(--primary) }
