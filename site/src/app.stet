@@ -31,6 +31,13 @@ view Page() {
       <button class="ghost small" on.click={obey(:street)}>
         <Icon name={icons.building_2}/>"Houses"
       </button>
+      <button
+        class="ghost small icon"
+        aria-label={if game.progress.has_sound { "Turn sound off" } else { "Turn sound on" }}
+        on.click={game.toggle_sound()}
+      >
+        <Icon name={if game.progress.has_sound { icons.volume_2 } else { icons.volume_x }}/>
+      </button>
       <button class="ghost small icon" aria-label="How to play" on.click={obey(:help)}>
         <Icon name={icons.circle_question_mark}/>
       </button>

@@ -6,6 +6,7 @@ import ./advice { Advice, advise }
 import ./building { Building }
 import ./house { Number }
 import ./progress { Progress }
+import ./sounds { Sound }
 import ./street
 import ./playback { Playback }
 import ./turn { Turn, replay }
@@ -102,6 +103,7 @@ pub action transfer(at: Int) {
   if @building.is_solved() { return }
   next = @turn.after(at) else {
     @question = :refused(at)
+    sound(:refusal)
     return
   }
 
@@ -109,6 +111,7 @@ pub action transfer(at: Int) {
   @history.record(@turn)
   @turn = next
   note_change()
+  sound(if @building.parcels[at].is_delivered() { :delivery } else { :lift })
 
   // The second half of a double click would take the parcel straight out again.
   await sleep(350ms)
@@ -140,6 +143,12 @@ pub fn start_over() {
   show_jump()
 }
 
+pub fn toggle_sound() { @saved.change(it => it.has_sound = not it.has_sound) }
+
+fn sound(which: Sound) {
+  if @progress.has_sound { sounds.play(which) }
+}
+
 fn show_jump() {
   @motion.rewind_to(@building)
   note_change()
@@ -159,7 +168,8 @@ task animate {
   var last_frame = await Window.next_frame()
   loop {
     now = await Window.next_frame()
-    _ = @motion.advance(if is_instant { 10_000.0 } else { now - last_frame })
+    ended = @motion.advance(if is_instant { 10_000.0 } else { now - last_frame })
+    if @is_won { sound(:win) } else if ended == :pull { sound(:stop) }
     last_frame = now
   }
 }

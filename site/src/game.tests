@@ -67,3 +67,11 @@ test "a saved game that has been tampered with is played as far as the rules all
   tab.reload()
   expect score(tab) == ["1", "3"]
 }
+
+test "the sound stays off once it has been turned off" {
+  tab = open_tab("/")
+  tab.click("Turn sound off")
+  tab.reload()
+  play(tab, "bread bread")
+  expect tab.is_visible("Turn sound on") and tab.is_visible("All delivered!")
+}

@@ -12,6 +12,7 @@ pub data Progress {
   visits: Map<Int, Visit> = Map(),
   last_house: Number = 1,
   warns_of_dead_ends: Bool = true,
+  has_sound: Bool = true,
 }
 
 Progress is Json
