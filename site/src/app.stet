@@ -5,6 +5,7 @@ import ./commands { Order }
 import ./game
 import ./help { Help }
 import ./panel { Heading, Panel }
+import ./saved
 import ./scene { Scene }
 import ./street_map { StreetMap }
 
@@ -27,21 +28,7 @@ fn obey(order: Order) {
 
 view Page() {
   <main on.keydown={if @listener.press(event, commands.all) is some(order) { obey(order) }}>
-    <Heading>
-      <button class="ghost small" on.click={obey(:street)}>
-        <Icon name={icons.building_2}/>"Houses"
-      </button>
-      <button
-        class="ghost small icon"
-        aria-label={if game.progress.has_sound { "Turn sound off" } else { "Turn sound on" }}
-        on.click={game.toggle_sound()}
-      >
-        <Icon name={if game.progress.has_sound { icons.volume_2 } else { icons.volume_x }}/>
-      </button>
-      <button class="ghost small icon" aria-label="How to play" on.click={obey(:help)}>
-        <Icon name={icons.circle_question_mark}/>
-      </button>
-    </Heading>
+    <Heading><Menu/></Heading>
     <Scene/>
     <Panel/>
     if @overlay == :street { <StreetMap on.close={@overlay = none}/> }
@@ -49,4 +36,20 @@ view Page() {
       <Help on.close={@overlay = none}><shortcuts.Sheet commands={commands.all}/></Help>
     }
   </main>
+}
+
+view Menu() {
+  <button class="ghost small" on.click={obey(:street)}>
+    <Icon name={icons.building_2}/>"Houses"
+  </button>
+  <button
+    class="ghost small icon"
+    aria-label={if saved.progress.has_sound { "Turn sound off" } else { "Turn sound on" }}
+    on.click={saved.toggle_sound()}
+  >
+    <Icon name={if saved.progress.has_sound { icons.volume_2 } else { icons.volume_x }}/>
+  </button>
+  <button class="ghost small icon" aria-label="How to play" on.click={obey(:help)}>
+    <Icon name={icons.circle_question_mark}/>
+  </button>
 }

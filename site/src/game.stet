@@ -1,74 +1,35 @@
 // The game that's being played, and the things that a player can do to it.
 import router
-import storage
 import extra/undo { History }
-import ./advice { Advice, advise }
-import ./building { Building }
 import ./house { Number }
-import ./progress { Progress }
-import ./sounds { Sound }
-import ./street
 import ./playback { Playback }
+import ./saved
+import ./sounds
+import ./street
 import ./turn { Turn, replay }
-import ./words
 
-live saved = storage.slot("progress", Progress {})
-pub live progress = @saved.value
-
-pub var house = street.house_at(number_in_address() else @progress.last_house)
-var turn = Turn { building: @house.start }
+pub var house = street.house_at(number_in_address() else saved.progress.last_house)
+pub var turn = Turn { building: @house.start }
 var history = History<Turn>.new()
 var motion = Playback(@house.start)
 
 // The player asked for something that changed nothing, and the answer shows until the next change.
-type Question = hint | refused(at: Int)
-var question: Question? = none
+pub type Question = hint | refused(at: Int)
+pub var question: Question? = none
 
 // The parcel that the pointer or the keyboard's focus is on.
-var aimed: Int? = none
+pub var aimed: Int? = none
 
 pub live building = @turn.building
 pub live transfers = @turn.route.size
 pub live pose = @motion.pose()
 pub live is_moving = @motion.is_moving()
-pub live best = @progress.visit(@house.number).best
+pub live best = saved.progress.visit(@house.number).best
 pub live can_undo = @history.can_undo()
 pub live can_redo = @history.can_redo()
 
 // The cheering waits until the picture has caught up.
 pub live is_won = @building.is_solved() and not @is_moving
-
-// What the transfer that's aimed at would lead to.
-pub live foreseen: Building? = if @aimed is some(at) and not @is_moving and not @is_won {
-  @turn.after(at)?.building
-} else {
-  none
-}
-
-// Finding advice takes a search, so it isn't done unless it may be shown.
-live advice: Advice? = if @question == :hint or @progress.warns_of_dead_ends {
-  advise(@house.start, @turn)
-} else {
-  none
-}
-
-pub live hinted: Int? = if @question == :hint and @advice is some(:transfer(at, _)) {
-  at
-} else {
-  none
-}
-
-pub live steps_back: Int? = if not @is_moving and @advice is some(:back_up(count)) {
-  count
-} else {
-  none
-}
-
-pub live news: List<Text> = match (@question, @advice) {
-  (some(:refused(at)), _) => [words.why_refused(@building, at)]
-  (some(:hint), some(:transfer(at, left))) => words.hint(@building.parcels[at], left)
-  else => words.report(@turn)
-}
 
 fn number_in_address() -> Number? { Number.of(try (try router.query("house")).to_int()) }
 
@@ -87,14 +48,14 @@ task follow_address {
 // Opens a house where it was left, with its history for Undo.
 fn enter(number: Number) {
   if number != @house.number { @house = street.house_at(number) }
-  var turns = replay(@house.start, @progress.visit(number).route)
+  var turns = replay(@house.start, saved.progress.visit(number).route)
   @turn = turns.pop() else panic("a replay has its first turn")
   @history.clear()
   for earlier in turns { @history.record(earlier) }
   @motion = Playback(@building)
   @question = none
   @aimed = none
-  @saved.change(it => it.last_house = number)
+  saved.note_visit(number)
 }
 
 pub action transfer(at: Int) {
@@ -103,7 +64,7 @@ pub action transfer(at: Int) {
   if @building.is_solved() { return }
   next = @turn.after(at) else {
     @question = :refused(at)
-    sound(:refusal)
+    sounds.play(:refusal)
     return
   }
 
@@ -111,7 +72,7 @@ pub action transfer(at: Int) {
   @history.record(@turn)
   @turn = next
   note_change()
-  sound(if @building.parcels[at].is_delivered() { :delivery } else { :lift })
+  sounds.play(if @building.parcels[at].is_delivered() { :delivery } else { :lift })
 
   // The second half of a double click would take the parcel straight out again.
   await sleep(350ms)
@@ -120,16 +81,6 @@ pub action transfer(at: Int) {
 pub fn undo() {
   if @history.undo(edit @turn) { show_jump() }
 }
-
-pub fn back_up() {
-  for _ in 0..(@steps_back else 0) { undo() }
-}
-
-pub fn aim(at: Int?) { @aimed = at }
-
-pub fn ask_for_hint() { @question = :hint }
-
-pub fn set_warnings(is_on: Bool) { @saved.change(it => it.warns_of_dead_ends = is_on) }
 
 pub fn redo() {
   if @history.redo(edit @turn) { show_jump() }
@@ -143,11 +94,9 @@ pub fn start_over() {
   show_jump()
 }
 
-pub fn toggle_sound() { @saved.change(it => it.has_sound = not it.has_sound) }
+pub fn aim(at: Int?) { @aimed = at }
 
-fn sound(which: Sound) {
-  if @progress.has_sound { sounds.play(which) }
-}
+pub fn ask_for_hint() { @question = :hint }
 
 fn show_jump() {
   @motion.rewind_to(@building)
@@ -157,8 +106,7 @@ fn show_jump() {
 fn note_change() {
   @question = none
   @aimed = none
-  (number, now) = (@house.number, copy @turn)
-  @saved.change(it => it.record(number, now))
+  saved.record(@house.number, @turn)
 }
 
 task animate {
@@ -169,7 +117,7 @@ task animate {
   loop {
     now = await Window.next_frame()
     ended = @motion.advance(if is_instant { 10_000.0 } else { now - last_frame })
-    if @is_won { sound(:win) } else if ended == :pull { sound(:stop) }
+    if @is_won { sounds.play(:win) } else if ended == :pull { sounds.play(:stop) }
     last_frame = now
   }
 }

@@ -1,9 +1,11 @@
 // The words and the controls beside the picture.
 import icons { Icon }
+import ./coach
 import ./game
 import ./house { Color, Number }
 import ./item_art { ItemIcon }
 import ./parcel { Parcel }
+import ./saved
 import ./stars { Stars }
 import ./words
 
@@ -33,16 +35,16 @@ pub view Panel() {
       </ul>
     }
     <Tools/>
-    if game.steps_back is some(count) { <DeadEnd count={count}/> }
+    if coach.steps_back is some(count) { <DeadEnd count={count}/> }
     <div class="news" role="status">
-      for i, line in game.news key i { <p>{line}</p> }
+      for i, line in coach.news key i { <p>{line}</p> }
     </div>
     <label class="setting">
       <input
         type="checkbox"
         role="switch"
-        checked={game.progress.warns_of_dead_ends}
-        on.change={game.set_warnings(checked)}
+        checked={saved.progress.warns_of_dead_ends}
+        on.change={saved.set_warnings(checked)}
       />
       "Warn me at dead ends"
     </label>
@@ -69,7 +71,7 @@ view Tools() {
 view DeadEnd(count: Int) {
   <div class="dead-end" role="alert">
     <p><b>"Dead end. "</b>"The deliveries can't all be made from here."</p>
-    <button class="small" on.click={game.back_up()}>"Back up {count}"</button>
+    <button class="small" on.click={coach.back_up()}>"Back up {count}"</button>
   </div>
 }
 
@@ -98,7 +100,7 @@ view ParcelRow(at: Int, parcel: Parcel) {
     </div>
     <kbd aria-hidden="true">"{at + 1}"</kbd>
     <button
-      class.hinted={game.hinted == at}
+      class.hinted={coach.hinted == at}
       class.out-of-reach={not @is_ready}
       aria-label="{words.verb(parcel)} the {parcel.item.name}"
       on.click={game.transfer(at)}

@@ -1,5 +1,6 @@
 // The whole picture, from the back to the front.
 import ./cargo { Cargo, Neighbor }
+import ./coach
 import ./game
 import ./layout
 import ./rigging
@@ -56,7 +57,7 @@ view Parcels() {
       at={at}
       spot={spot}
       is_ready={game.building.can_transfer(at) and not game.building.is_solved()}
-      is_hinted={game.hinted == at}
+      is_hinted={coach.hinted == at}
       on.click={game.transfer(at)}
       on.pointerleave={game.aim(none)}
       // With these two, a parcel keeps the pointer, so dragging it to its basket ends in a click.
@@ -67,7 +68,7 @@ view Parcels() {
 }
 
 view Ghosts() {
-  if game.foreseen is some(next) {
+  if coach.foreseen is some(next) {
     for bay, basket in next.baskets key bay {
       from = game.building.baskets[bay].floor
       if basket.floor != from { <rigging.Ghost bay={bay} from={from} basket={basket}/> }

@@ -1,5 +1,6 @@
 // A few small sounds, each made of notes that die away.
 import browser
+import ./saved
 
 pub type Sound = lift | refusal | stop | delivery | win
 
@@ -7,6 +8,7 @@ pub type Sound = lift | refusal | stop | delivery | win
 var audio: AudioContext? = none
 
 pub fn play(sound: Sound) {
+  if not saved.progress.has_sound { return }
   match sound {
     :lift => note(330.0, 560.0, 0.12)
     :refusal => note(160.0, 120.0, 0.15)

@@ -4,16 +4,17 @@ import widgets/dialog
 import ./first_houses { houses }
 import ./game
 import ./house { Color, House }
+import ./saved
 import ./stars { Stars }
 import ./street
 
 fn stars_at(house: House) -> Int {
-  game.progress.visit(house.number).best.map(best => house.stars(best)) else 0
+  saved.progress.visit(house.number).best.map(best => house.stars(best)) else 0
 }
 
 pub view StreetMap(on.close) {
   var today = street.number_of_the_day(Clock.now(), Window.utc_offset_minutes())
-  live next = street.next_far_number(game.progress)
+  live next = street.next_far_number(saved.progress)
 
   <dialog.Dialog class="street" aria-label="The street" on.close={on.close()}>
     <header>

@@ -1,0 +1,44 @@
+// The help that a player gets: the forecast, the hint, the warning of a dead end and the news.
+import ./advice { Advice, advise }
+import ./building { Building }
+import ./game
+import ./saved
+import ./words
+
+// What the transfer that's aimed at would lead to.
+pub live foreseen: Building? = if game.aimed is some(at)
+    and not game.is_moving
+    and not game.is_won {
+  game.turn.after(at)?.building
+} else {
+  none
+}
+
+// Finding advice takes a search, so it isn't done unless it may be shown.
+live advice: Advice? = if game.question == :hint or saved.progress.warns_of_dead_ends {
+  advise(game.house.start, game.turn)
+} else {
+  none
+}
+
+pub live hinted: Int? = if game.question == :hint and @advice is some(:transfer(at, _)) {
+  at
+} else {
+  none
+}
+
+pub live steps_back: Int? = if not game.is_moving and @advice is some(:back_up(count)) {
+  count
+} else {
+  none
+}
+
+pub live news: List<Text> = match (game.question, @advice) {
+  (some(:refused(at)), _) => [words.why_refused(game.building, at)]
+  (some(:hint), some(:transfer(at, left))) => words.hint(game.building.parcels[at], left)
+  else => words.report(game.turn)
+}
+
+pub fn back_up() {
+  for _ in 0..(@steps_back else 0) { game.undo() }
+}
