@@ -1,5 +1,5 @@
 import test_tabs { css, open_tab, wait }
-import ./reading { basket_floors, drawn_rope, floor_of }
+import ./reading { basket_floors, drawn_rope, floor_of, play, position, score }
 
 with test_tabs
 
@@ -73,4 +73,54 @@ test "dragging a parcel to its basket loads it too" {
   tab = open_tab("/")
   tab.drag(css(".parcel.bread"), css(".track.tint-green"))
   expect tab.texts(css(".tint-green .pounds")) == ["5 lb"]
+}
+
+test "parcels and neighbors are drawn in their own bays, with the right weights" {
+  tab = open_tab("/?house=5")
+
+  // Yellow's windows are centered at x = 268, and its basket at 351. Blue's are 344 to the right.
+  expect position(tab, ".parcel.cheese").0 == 286.0 and position(tab, ".parcel.fish").0 == 250.0
+  expect position(tab, ".parcel.brick").0 == 630.0
+  expect position(tab, ".wants-cheese").0 == 268.0 and floor_of(tab, ".wants-cheese") == 1.0
+  expect position(tab, ".wants-fish").0 == 268.0 and floor_of(tab, ".wants-fish") == 2.0
+  expect tab.count(css(".neighbor")) == 2 and tab.texts(css(".weight")) == ["3", "2", "4"]
+  play(tab, "fish")
+  expect position(tab, ".parcel.fish").0 == 334.0
+  expect floor_of(tab, ".parcel.fish") == basket_floors(tab)[1]
+}
+
+test "bread, keys and the dog all reach their own floors" {
+  tab = open_tab("/?house=4")
+  play(tab, "bread bread keys dog dog")
+  expect tab.count(css(".happy")) == 2 and not tab.is_visible("All delivered!")
+  play(tab, "keys")
+  expect ["bread", "keys", "dog"].map(item => floor_of(tab, ".parcel.{item}")) == [3.0, 2.0, 1.0]
+  expect tab.is_visible("All delivered!") and score(tab) == ["6", "6", "6"]
+}
+
+test "leaving for another house in the middle of a move draws the new one at rest" {
+  tab = open_tab("/")
+  tab.click("Houses")
+  tab.click(css("nav a:nth-child(12)"))
+  tab.click("Hint")
+  tab.click("Load the dog")
+  tab.press("2")
+  wait(400ms)
+  tab.back()
+  wait(3s)
+  expect basket_floors(tab) == [4.0, 3.0, 5.0, 3.0, 2.0] and tab.count(css(".parcel")) == 1
+}
+
+test "the game can be played when nothing can be saved" {
+  tab = open_tab("/")
+  tab.set_storage_full(true)
+  play(tab, "bread bread")
+  expect tab.is_visible("All delivered!")
+}
+
+test "random clicks and reloads don't break the page" {
+  set_time_limit(120s)
+  tab = open_tab("/?house=7")
+  tab.set_frame_rate(4)
+  tab.run_random_steps(80)
 }

@@ -1,4 +1,5 @@
 import ./first_houses { houses }
+import ./street
 
 // The model tries every sequence of transfers, and remembers nothing.
 fn can_finish_within(start: Building, transfers: Int) -> Bool {
@@ -23,7 +24,11 @@ test "the route that's found delivers everything, in par" {
 }
 
 test "no shorter sequence of transfers does it" {
-  for house in houses[..9] { expect not can_finish_within(house.start, house.par - 1) }
+  // The model would take too long over houses 10 to 12.
+  for number in [1, 2, 3, 4, 5, 6, 7, 8, 9, 13, 14, 15, 16] {
+    house = street.house_at(number)
+    expect not can_finish_within(house.start, house.par - 1)
+  }
 }
 
 test "a position with no way home has no route" {
