@@ -1,5 +1,5 @@
 import test_tabs { css, open_tab, wait }
-import ./reading { basket_floors, drawn_rope, floor_of, play, position, score }
+import ./reading { basket_floors, drawn_rope, floor_of, loop_floors, play, position, score }
 
 with test_tabs
 
@@ -27,7 +27,7 @@ test "the bread rides down to the neighbor who wants it, and every other basket 
   expect floor_of(tab, ".parcel.bread") == 5.0 and floor_of(tab, ".wants-bread") == 1.0
   tab.click(css(".parcel.bread"))
   wait(3s)
-  expect basket_floors(tab) == [5.0, 4.0, 1.0, 4.0, 3.0]
+  expect basket_floors(tab) == [5.0, 4.0, 1.0, 4.0, 3.0] and loop_floors(tab) == basket_floors(tab)
   expect tab.texts(css(".pounds")) == ["2 lb", "3 lb", "5 lb", "2 lb", "3 lb"]
   expect floor_of(tab, ".parcel.bread") == 1.0 and tab.count(css(".happy")) == 0
   tab.click(css(".parcel.bread"))
@@ -63,6 +63,8 @@ test "pointing at a parcel shows where the baskets would go, and moves nothing" 
   foreseen =
     ["yellow", "green", "blue", "violet"].map(color => floor_of(tab, ".forecast.tint-{color}"))
   expect foreseen == [5.0, 3.0, 5.0, 1.0] and basket_floors(tab) == [2.0, 4.0, 2.0, 3.0, 5.0]
+  expect tab.attribute(css(".forecast.tint-violet .arrow"), "d") == "M-11 8 L0 20 L11 8"
+  expect tab.attribute(css(".forecast.tint-blue .arrow"), "d") == "M-11 20 L0 8 L11 20"
   tab.hover(css("h2"))
   expect tab.count(css(".forecast")) == 0
   tab.focus("Load the brick")
@@ -84,6 +86,10 @@ test "parcels and neighbors are drawn in their own bays, with the right weights"
   expect position(tab, ".wants-cheese").0 == 268.0 and floor_of(tab, ".wants-cheese") == 1.0
   expect position(tab, ".wants-fish").0 == 268.0 and floor_of(tab, ".wants-fish") == 2.0
   expect tab.count(css(".neighbor")) == 2 and tab.texts(css(".weight")) == ["3", "2", "4"]
+  expect tab.count(css(".wants-fish .art-fish")) == 1
+    and tab.count(css(".parcel.fish .art-fish")) == 1
+  expect tab.count(css(".happy")) == 0
+  expect tab.texts(css(".about small"))[2] == "On floor 5, just a weight"
   play(tab, "fish")
   expect position(tab, ".parcel.fish").0 == 334.0
   expect floor_of(tab, ".parcel.fish") == basket_floors(tab)[1]

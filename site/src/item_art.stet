@@ -2,7 +2,7 @@
 import ./parcel { Item }
 
 pub view ItemArt(item: Item) {
-  <g class="art">
+  <g class="art art-{item.name}">
     match item {
       :keys => <Keys/>
       :bread => <Bread/>

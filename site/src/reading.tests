@@ -19,15 +19,25 @@ pub fn basket_floors(tab: BrowserTab) -> List<F64> {
   ["red", "yellow", "green", "blue", "violet"].map(color => floor_of(tab, ".basket.tint-{color}"))
 }
 
-// The total length of the rope's upright stretches, as they're drawn.
-pub fn drawn_rope(tab: BrowserTab) -> F64 {
+// The y at the bottom and then at the top of each of the rope's loops.
+fn rope_loops(tab: BrowserTab) -> List<(F64, F64)> {
   words = (tab.attribute(css(".rope"), "d") else "").split(' ').list()
   var heights = List<F64>()
   for i, word in words {
     if word == "V" { heights.push(number(words[i + 1])) }
   }
 
-  heights.chunks(2).list().sum(pair => 2.0 * (pair[0] - pair[1]))
+  heights.chunks(2).list().map(pair => (pair[0], pair[1]))
+}
+
+// The total length of the rope's upright stretches, as they're drawn.
+pub fn drawn_rope(tab: BrowserTab) -> F64 {
+  rope_loops(tab).sum(((bottom, top)) => 2.0 * (bottom - top))
+}
+
+// The floor that each loop reaches down to. It ends at a pulley that's 64 above the basket's rim.
+pub fn loop_floors(tab: BrowserTab) -> List<F64> {
+  rope_loops(tab).map(((bottom, _)) => 1.0 - (bottom + 64.0 + 42.0) / 104.0)
 }
 
 // The figures under the story: the transfers, par, and the best score if there is one.
