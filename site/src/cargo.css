@@ -1,9 +1,9 @@
 .parcel { cursor: not-allowed; -webkit-tap-highlight-color: transparent }
 .parcel.ready { cursor: pointer }
 .reach { fill: transparent }
-.halo { fill: #fff7cf; stroke: #fff; stroke-width: 2; opacity: 0; transition: opacity 0.2s; pointer-events: none }
-.ready .halo { opacity: 0.7 }
-.ready:hover .halo { opacity: 1 }
+.halo { fill: #ffe98f; stroke: #fffbe6; stroke-width: 2; opacity: 0; transition: opacity 0.2s; pointer-events: none }
+.ready .halo { opacity: 0.92 }
+.ready:hover .halo { fill: #fffbe6; opacity: 1 }
 .badge-disc { fill: #33262a; stroke: #fff; stroke-width: 1.6 }
 .weight { fill: #fff; font-size: 17px; font-weight: 700; text-anchor: middle }
 .pointer { fill: #ffd23e; stroke: #3a2923; stroke-width: 2.5; stroke-linejoin: round }

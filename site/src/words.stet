@@ -5,11 +5,16 @@ import ./parcel { Parcel }
 import ./rope { Pull }
 import ./turn { Turn }
 
+const opening: List<Text> = [
+  "Pick a glowing parcel to move it in or out of its basket.",
+  "The heaviest basket sinks and lifts the lightest, if they differ by more than the friction.",
+]
+
 fn color(bay: Int) -> Str { Color.all[bay].label }
 
 // Says where the last parcel went, and then has a line for each pull.
 pub fn report(turn: Turn) -> List<Text> {
-  at = turn.route.last() else return ["Pick a glowing parcel to move it in or out of its basket."]
+  at = turn.route.last() else return opening
   parcel = turn.building.parcels[at]
   news = match parcel.place {
     :basket => "{parcel.item.title()} loaded into {color(parcel.bay)}."
