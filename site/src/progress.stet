@@ -25,6 +25,7 @@ pub fn Progress.record(edit self, number: Number, turn: Turn) {
     if visit.best is some(before) { @visit(other).best is some(now) and now <= before }
   }
 
+  claim every other: Int { other == number or @visit(other) == old @visit(other) }
   claim if not turn.building.is_solved() { @visit(number).best == old @visit(number).best }
 
   best = @visit(number).best
