@@ -1,4 +1,9 @@
+import codec
+import sha256
+import test_tabs { css, open_tab }
+import ./reading { score }
 import ./search
+import ./words
 
 // What the picture and the controls take for granted about a house.
 fn expect_playable(house: House) {
@@ -30,6 +35,66 @@ test "so can a house anywhere on the street" (number: Number) { expect_playable(
 test "a far house isn't trivial, and is the same at each visit" {
   expect house_at(13) == house_at(13) and house_at(13).start != house_at(14).start
   expect house_at(999_999).par >= 9
+}
+
+// All that a best score or a saved game depends on, in the order that a route counts the parcels.
+fn plan(number: Number) -> List<Text> {
+  house = house_at(number)
+  baskets = house.start.baskets.map(basket => {
+    "{basket.pounds} lb on {basket.floor}, stops {basket.lowest} and {basket.highest}"
+  })
+
+  parcels = house.start.parcels.map(parcel => {
+    :window(floor) = parcel.place else panic("a parcel starts at a window")
+    home = if parcel.home is some(wanted) { " to {wanted}" } else { "" }
+    "{parcel.item.pounds} lb {parcel.item.name} in bay {parcel.bay} from {floor}{home}"
+  })
+
+  ["{house.name}, par {house.par}, friction {house.start.friction}"] + baskets + parcels
+}
+
+fn fingerprint(numbers: [Number]) -> Text {
+  codec.hex(sha256.sha256(numbers.flat_map(plan).join("\n")))[..16]
+}
+
+// Links, best scores and saved games all go by a house's number. If one of the next three tests
+// fails, players' houses have changed under them, so mend the code and not the expected values.
+test "house 13 is the one that was published" {
+  expect plan(13) == [
+    "Maple Terrace, par 11, friction 1",
+    "2 lb on 6, stops 2 and 6",
+    "2 lb on 4, stops 1 and 4",
+    "4 lb on 1, stops 1 and 5",
+    "4 lb on 1, stops 1 and 4",
+    "4 lb on 3, stops 1 and 6",
+    "2 lb fish in bay 2 from 5 to 3",
+    "2 lb bread in bay 1 from 4 to 1",
+    "5 lb melon in bay 4 from 6 to 1",
+    "7 lb flatiron in bay 0 from 6",
+    "4 lb brick in bay 3 from 4",
+  ]
+}
+
+test "the set houses, and made-up ones all along the street, are the ones that were published" {
+  set_time_limit(120s)
+  expect fingerprint(List.filled_by(12, i => 1 + i)) == "ba30fbc63e501aaf"
+  expect fingerprint(List.filled_by(488, i => 13 + i)) == "9d86d485f00783f1"
+
+  // These are the houses of the day for 2027.
+  expect fingerprint(List.filled_by(365, i => 20_819 + i)) == "069812b4d126b358"
+  expect fingerprint(List.filled_by(111, i => 9009 * (i + 1))) == "c27b4ab3772b9cf5"
+}
+
+// The page runs as JavaScript, and the tests above don't.
+test "the page makes up the same houses" with test_tabs {
+  for number in [13, 20_827, 999_999] {
+    (house, tab) = (house_at(number), open_tab("/?house={number}"))
+    expect tab.texts(css("h2")) == ["No. {number} {house.name}"]
+    expect score(tab) == ["0", "{house.par}"]
+    expect tab.attribute(css(".stage svg"), "aria-label") == words.describe(house.start)
+    expect tab.texts(css(".about small")) == house.start.parcels.map(words.whereabouts)
+    expect tab.texts(css(".about span")) == house.start.parcels.map(it => "{it.item.title()},")
+  }
 }
 
 test "the house of the day changes at the player's midnight" {
