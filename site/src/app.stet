@@ -26,8 +26,16 @@ fn obey(order: Order) {
   }
 }
 
+fn hear_key(key: KeyEvent) {
+  order = @listener.press(key, commands.all) else return
+
+  // A key that's held down would move its parcel in and out, and run up the count.
+  if key.repeat and order is :transfer(_) { return }
+  obey(order)
+}
+
 view Page() {
-  <main on.keydown={if @listener.press(event, commands.all) is some(order) { obey(order) }}>
+  <main on.keydown={hear_key(event)}>
     <Heading><Menu/></Heading>
     <Scene/>
     <Panel/>

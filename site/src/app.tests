@@ -1,4 +1,4 @@
-import test_tabs { css, open_tab, wait }
+import test_tabs { css, open_blank_tab, open_tab, wait }
 import ./reading { basket_floors, drawn_rope, floor_of, loop_floors, play, position, score }
 
 with test_tabs
@@ -54,6 +54,26 @@ test "a double click is one transfer" {
   tab.double_click(css(".parcel.bread"))
   wait(3s)
   expect tab.texts(css(".tint-green .pounds")) == ["5 lb"]
+}
+
+test "so is a double tap" {
+  tab = open_blank_tab()
+  tab.add_touch_screen()
+  tab.visit("/")
+  tab.tap(css("li button"))
+  tab.tap(css("li button"))
+  expect score(tab) == ["1", "2"]
+}
+
+test "so is a double click on a parcel's button, but a slower second click counts" {
+  tab = open_tab("/")
+  tab.double_click(css("li button"))
+  wait(250ms)
+  tab.click(css("li button"))
+  expect score(tab) == ["1", "2"]
+  wait(150ms)
+  tab.click(css("li button"))
+  expect score(tab) == ["2", "2", "2"]
 }
 
 test "pointing at a parcel shows where the baskets would go, and moves nothing" {

@@ -58,9 +58,7 @@ fn enter(number: Number) {
   saved.note_visit(number)
 }
 
-pub action transfer(at: Int) {
-  skip if running for at
-
+pub fn transfer(at: Int) {
   if @building.is_solved() { return }
   next = @turn.after(at) else {
     @question = :refused(at)
@@ -73,6 +71,17 @@ pub action transfer(at: Int) {
   @turn = next
   note_change()
   sounds.play(if @building.parcels[at].is_delivered() { :delivery } else { :lift })
+}
+
+// Enter and Space click a button too, with a count of 0, and every one of those is meant.
+pub fn click_parcel(at: Int, click_count: Int) {
+  if click_count == 0 { transfer(at) } else { transfer_by_pointer(at) }
+}
+
+action transfer_by_pointer(at: Int) {
+  skip if running for at
+
+  transfer(at)
 
   // The second half of a double click would take the parcel straight out again.
   await sleep(350ms)

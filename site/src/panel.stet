@@ -103,7 +103,9 @@ view ParcelRow(at: Int, parcel: Parcel) {
       class.hinted={coach.hinted == at}
       class.out-of-reach={not @is_ready}
       aria-label="{words.verb(parcel)} the {parcel.item.name}"
-      on.click={game.transfer(at)}
+      on.click={game.click_parcel(at, event.click_count)}
+      // Enter clicks again and again while it's held down.
+      on.keydown.enter={if event.repeat { event.prevent_default() }}
       on.pointermove={game.aim(at)}
       on.pointerleave={game.aim(none)}
       on.focus={game.aim(at)}

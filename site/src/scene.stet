@@ -58,7 +58,7 @@ view Parcels() {
       spot={spot}
       is_ready={game.building.can_transfer(at) and not game.building.is_solved()}
       is_hinted={coach.hinted == at}
-      on.click={game.transfer(at)}
+      on.click={game.click_parcel(at, event.click_count)}
       on.pointerleave={game.aim(none)}
       // With these two, a parcel keeps the pointer, so dragging it to its basket ends in a click.
       on.pointerdown={}
