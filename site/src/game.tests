@@ -68,6 +68,17 @@ test "a saved game that has been tampered with is played as far as the rules all
   expect score(tab) == ["1", "3"]
 }
 
+test "one bad saved entry doesn't take the good ones with it, then or at the next save" {
+  tab = open_tab("/?house=1")
+  tab.store(:local, "progress", `{"visits":[[1,{"best":2}],[2,{"best":-1}]],"last_house":2}`)
+  tab.visit("/")
+  expect tab.address() == "/?house=2" and score(tab) == ["0", "3"]
+  tab.click("Turn sound off")
+  tab.press("1")
+  tab.visit("/?house=1")
+  expect score(tab) == ["0", "2", "2"]
+}
+
 test "the sound stays off once it has been turned off" {
   tab = open_tab("/")
   tab.click("Turn sound off")

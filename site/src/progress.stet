@@ -35,3 +35,35 @@ pub fn Progress.record(edit self, number: Number, turn: Turn) {
     Visit { best, route: turn.route }
   }
 }
+
+// Reads what was saved. A value that can't be read takes its default, and the rest are kept.
+pub fn Progress.read(text: Str) -> Progress? {
+  if json.try_decode<Progress>(text) is some(whole) { return whole }
+  lenient = json.Options { allow_duplicates: true, keep_deeper_raw: true }
+  saved = json.parse_with(text, lenient) catch _ { return none }
+  var progress = Progress {}
+  if saved.at("visits").value() is :list(entries) { progress.visits = readable_visits(entries) }
+  if readable<Number>(saved.at("last_house")) is some(number) { progress.last_house = number }
+  if saved.at("warns_of_dead_ends").as_bool() is some(is_on) { progress.warns_of_dead_ends = is_on }
+  if saved.at("has_sound").as_bool() is some(is_on) { progress.has_sound = is_on }
+  progress
+}
+
+fn readable_visits(entries: json.Items) -> Map<Int, Visit> {
+  var visits = Map<Int, Visit>()
+  for entry in copy entries {
+    number = entry.item(0).as_int() else continue
+    edit visit = visits.get_or_insert(number, Visit {})
+    if readable<Size>(entry.item(1).at("best")) is some(best) {
+      visit.best = min(best, visit.best else best)
+    }
+
+    if readable<List<Int>>(entry.item(1).at("route")) is some(route) { visit.route = route }
+  }
+
+  visits
+}
+
+fn readable<T: Json + Owned>(node: json.Node) -> T? {
+  node.decode<T>() catch _ { return none }
+}

@@ -4,7 +4,7 @@ import ./house { Number }
 import ./progress { Progress }
 import ./turn { Turn }
 
-live slot = storage.slot("progress", Progress {})
+live slot = storage.slot("progress", Progress {}, from_text: Progress.read)
 pub live progress = @slot.value
 
 pub fn record(number: Number, turn: Turn) { @slot.change(it => it.record(number, turn)) }
