@@ -73,6 +73,7 @@ pub fn Building.transfer(edit self, at: Int) -> List<Pull> {
   claim rope.hanging_rope(@baskets) == rope.hanging_rope(old @baskets)
   claim rope.is_moved_by_weight(old @baskets, @baskets, @friction)
   claim if succeeds { rope.is_told_by(old @baskets, @baskets, result) }
+  claim if succeeds { rope.is_in_turn(old @baskets, @baskets, result, @friction) }
   claim @friction == old @friction and @empty_pounds == old @empty_pounds
   claim every bay, basket in old @baskets {
     @baskets[bay].lowest == basket.lowest and @baskets[bay].highest == basket.highest

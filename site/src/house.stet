@@ -24,5 +24,9 @@ pub fn House.top_floor(self) -> Floor {
 pub fn House.two_star_limit(self) -> Int { @par + @par.ceil_div(2) }
 
 pub fn House.stars(self, transfers: Int) -> Int {
+  claim 1 <= result <= 3
+  claim (result == 3) == (transfers <= @par)
+  claim if @par >= 0 { (result >= 2) == (2 * transfers <= 3 * @par + 1) }
+
   if transfers <= @par { 3 } else if transfers <= @two_star_limit() { 2 } else { 1 }
 }

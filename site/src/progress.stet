@@ -17,7 +17,15 @@ pub data Progress {
 
 Progress is Json
 
-pub fn Progress.visit(self, number: Int) -> Visit { @visits.get(number) else Visit {} }
+pub fn Progress.visit(self, number: Int) -> Visit {
+  claim if @visits.get(number) is some(saved) {
+    result == saved
+  } else {
+    result.best is none and result.route.is_empty()
+  }
+
+  @visits.get(number) else Visit {}
+}
 
 pub fn Progress.record(edit self, number: Number, turn: Turn) {
   // A best score is never lost or made worse, at this house or any other.
@@ -26,7 +34,23 @@ pub fn Progress.record(edit self, number: Number, turn: Turn) {
   }
 
   claim every other: Int { other == number or @visit(other) == old @visit(other) }
-  claim if not turn.building.is_solved() { @visit(number).best == old @visit(number).best }
+  claim identical(self, Progress { ..old self, visits: @visits })
+
+  // An unfinished game is kept, and earns no score.
+  claim if not turn.building.is_solved() {
+    @visit(number).route == turn.route and @visit(number).best == old @visit(number).best
+  }
+
+  // A win's transfers become the best score, unless that was fewer, and no game is left to resume.
+  spec has_done_better = old @visit(number).best is some(earlier) and earlier < turn.route.size
+  claim if turn.building.is_solved() {
+    @visit(number).route.is_empty()
+      and if has_done_better {
+        @visit(number).best == old @visit(number).best
+      } else {
+        @visit(number).best == turn.route.size
+      }
+  }
 
   best = @visit(number).best
   @visits[number] = if turn.building.is_solved() {

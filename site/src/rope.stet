@@ -12,7 +12,7 @@ pub data Basket { pounds: Size, floor: Floor, lowest: Floor, highest: Floor }
   where lowest <= floor <= highest
 
 // One basket sinks by `floors`, and draws another up by as many. Both are positions in the row.
-pub data Pull { sinker: Int, riser: Int, floors: Int }
+pub data Pull { sinker: Int, riser: Int, floors: Size }
 
 // How many floors this pull lifts the basket at a position. It's negative for the one that sinks.
 pub fn Pull.lift(self, at: Int) -> Int {
@@ -82,6 +82,38 @@ spec fn is_first_to_rise(baskets: [Basket], at: Int) -> Bool {
   }
 }
 
+// The rule for one pull, from baskets that hang as these do.
+spec fn is_next_pull(baskets: [Basket], friction: Friction, pull: Pull) -> Bool {
+  if not is_first_to_sink(baskets, pull.sinker) or not is_first_to_rise(baskets, pull.riser) {
+    return false
+  }
+
+  // The pair goes on until one of them meets a stop, and neither passes one.
+  (heavy, light) = (baskets[pull.sinker], baskets[pull.riser])
+  heavy.pounds - light.pounds > friction
+    and pull.floors > 0
+    and heavy.floor - pull.floors >= heavy.lowest
+    and light.floor + pull.floors <= light.highest
+    and (heavy.floor - pull.floors == heavy.lowest or light.floor + pull.floors == light.highest)
+}
+
+// Each pull is the one that the rule picks, with the baskets where the pulls before it left them.
+// The floors start as they are in `before`, and the weights and the stops are those of `after`.
+pub spec fn is_in_turn(
+  before: [Basket],
+  after: [Basket],
+  pulls: [Pull],
+  friction: Friction,
+) -> Bool {
+  every done, pull in pulls {
+    any meanwhile: List<Basket> {
+      only_floors_differ(after, meanwhile)
+        and is_told_by(before, meanwhile, pulls[..done])
+        and is_next_pull(meanwhile, friction, pull)
+    }
+  }
+}
+
 pub fn heaviest(baskets: [Basket]) -> Int? {
   claim (result is none) == not baskets.any(basket => basket.can_sink())
   claim if result is some(at) { is_first_to_sink(baskets, at) }
@@ -112,18 +144,7 @@ pub fn lightest(baskets: [Basket]) -> Int? {
 
 fn next_pull(baskets: [Basket], friction: Friction) -> Pull? {
   claim (result is none) == is_at_rest(baskets, friction)
-  claim if result is some(pull) {
-    is_first_to_sink(baskets, pull.sinker)
-      and is_first_to_rise(baskets, pull.riser)
-      and baskets[pull.sinker].pounds - baskets[pull.riser].pounds > friction
-  }
-
-  // The pair goes on until one of them meets a stop.
-  claim if result is some(pull) {
-    pull.floors > 0
-      and (baskets[pull.sinker].floor - pull.floors == baskets[pull.sinker].lowest
-        or baskets[pull.riser].floor + pull.floors == baskets[pull.riser].highest)
-  }
+  claim if result is some(pull) { is_next_pull(baskets, friction, pull) }
 
   sinker = try heaviest(baskets)
   riser = try lightest(baskets)
@@ -141,6 +162,7 @@ pub fn settle(edit baskets: List<Basket>, friction: Friction) -> List<Pull> {
   claim result.is_empty() == is_at_rest(old baskets, friction)
   claim is_moved_by_weight(old baskets, baskets, friction)
   claim is_told_by(old baskets, baskets, result)
+  claim is_in_turn(old baskets, baskets, result, friction)
 
   var pulls = List<Pull>()
   loop {
@@ -148,6 +170,7 @@ pub fn settle(edit baskets: List<Basket>, friction: Friction) -> List<Pull> {
     invariant hanging_rope(baskets) == hanging_rope(old baskets)
     invariant is_moved_by_weight(old baskets, baskets, friction)
     invariant is_told_by(old baskets, baskets, pulls)
+    invariant is_in_turn(old baskets, old baskets, pulls, friction)
     invariant if pulls.is_empty() {
       baskets == old baskets
     } else {
