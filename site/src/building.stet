@@ -35,6 +35,9 @@ pub fn Building.new(
   friction: Friction,
 ) -> Building {
   require parcels.all(parcel => parcel.bay < baskets.size and parcel.place is :window(_))
+  claim result.parcels == old parcels and result.friction == friction
+  claim rope.only_floors_differ(old baskets, result.baskets)
+  claim rope.hanging_rope(result.baskets) == rope.hanging_rope(old baskets)
 
   _ = rope.settle(edit baskets, friction)
   empty_pounds = baskets.map(basket => basket.pounds)
@@ -46,6 +49,8 @@ pub fn Building.floors(self) -> List<Int> { @baskets.map(basket => Int(basket.fl
 
 // Here and below, `at` is a position in the list of parcels.
 pub fn Building.can_transfer(self, at: Int) -> Bool {
+  claim result == is_within_reach(self, at)
+
   parcel = @parcels[at]
   match parcel.place {
     :basket => true
@@ -90,6 +95,51 @@ pub fn Building.transfer(edit self, at: Int) -> List<Pull> {
   }
 
   rope.settle(edit @baskets, @friction)
+}
+
+// Where a transfer leads, and the pulls that take the baskets there.
+pub data Outcome { building: Building, pulls: List<Pull> }
+
+// The rules of one transfer, whole. Every claim about a turn, a route or par comes down to these.
+pub spec fn is_transfer(before: Building, at: Int, after: Building, pulls: [Pull]) -> Bool {
+  if not is_within_reach(before, at) { return false }
+  moved = before.parcels[at]
+  beside = parcel.Place.window(before.baskets[moved.bay].floor)
+  place = if moved.place == :basket { beside } else { :basket }
+  after.parcels == before.parcels.with_item_at(at, Parcel { ..moved, place })
+    and after.friction == before.friction
+    and after.empty_pounds == before.empty_pounds
+    and rope.hanging_rope(after.baskets) == rope.hanging_rope(before.baskets)
+    and rope.is_moved_by_weight(before.baskets, after.baskets, before.friction)
+    and rope.is_told_by(before.baskets, after.baskets, pulls)
+    and rope.is_in_turn(before.baskets, after.baskets, pulls, before.friction)
+    and every bay, basket in before.baskets {
+      after.baskets[bay].lowest == basket.lowest and after.baskets[bay].highest == basket.highest
+    }
+}
+
+// There's such a parcel, and it's in its basket or at the window that's level with it.
+pub spec fn is_within_reach(building: Building, at: Int) -> Bool {
+  building.parcels.get(at) is some(parcel)
+    and (parcel.place == :basket or parcel.place == :window(building.baskets[parcel.bay].floor))
+}
+
+// Tries a transfer on a copy. The player's turns and the search both move by this.
+pub fn Building.after(self, at: Int) -> Outcome? {
+  claim (result is not none) == is_within_reach(self, at)
+  claim if result is some(next) { is_transfer(self, at, next.building, next.pulls) }
+
+  if not (0 <= at < @parcels.size and @can_transfer(at)) { return none }
+  var building = copy self
+  pulls = building.transfer(at) catch _ { panic("a parcel that can be transferred was refused") }
+  Outcome { building, pulls }
+}
+
+// Where these transfers lead, one after another, or none if one of them is refused.
+pub spec fn Building.played(self, route: [Int]) -> Building? {
+  at = route.last() else return self
+  earlier = try @played(route[..route.size - 1])
+  (try earlier.after(at)).building
 }
 
 pub fn Building.is_solved(self) -> Bool {

@@ -28,10 +28,8 @@ pub fn explore(start: Building, is_enough: fn(Position) -> Bool) -> List<Positio
 }
 
 fn step(from: Position, at: Int) -> Position? {
-  if not from.building.can_transfer(at) { return none }
-  var building = copy from.building
-  _ = building.transfer(at) catch _ { panic("a parcel that can be transferred was refused") }
-  Position { building, route: from.route + [at] }
+  next = try from.building.after(at)
+  Position { building: next.building, route: from.route + [at] }
 }
 
 // The fewest transfers that deliver everything from here, or none if it can no longer be done.

@@ -1,23 +1,48 @@
 // How far a player has got with a house.
-import ./building { Building }
+import ./building { Building, is_transfer, is_within_reach }
 import ./rope { Pull }
 
 // `route` has every parcel that has been transferred, and `pulls` is what the last of them caused.
 pub data Turn { building: Building, route: List<Int> = [], pulls: List<Pull> = [] }
 
+// This turn is one transfer on from the other: in its route, its building and its pulls.
+pub spec fn Turn.follows(self, earlier: Turn) -> Bool {
+  @route.last() is some(at)
+    and @route == earlier.route + [at]
+    and earlier.building.after(at) is some(next)
+    and @building == next.building
+    and @pulls == next.pulls
+}
+
 // The turn that follows a transfer, or none if there's no such parcel or it can't be moved.
 pub fn Turn.after(self, at: Int) -> Turn? {
+  claim (result is not none) == is_within_reach(@building, at)
   claim if result is some(next) { next.route == @route + [at] }
+  claim if result is some(next) {
+    next.follows(self) and is_transfer(@building, at, next.building, next.pulls)
+  }
 
-  if not (0 <= at < @building.parcels.size) { return none }
-  var building = copy @building
-  pulls = building.transfer(at) catch _ { return none }
-  Turn { building, route: @route + [at], pulls }
+  next = try @building.after(at)
+  Turn { building: next.building, route: @route + [at], pulls: next.pulls }
 }
 
 // Every turn of a saved game, from the start. What's saved could have been changed by hand, so this
 // stops at a transfer that the rules refuse, and short of a win.
 pub fn replay(start: Building, route: [Int]) -> List<Turn> {
+  claim 1 <= result.size <= route.size + 1 and result[0] == Turn { building: start }
+  claim every done, turn in result {
+    turn.route == route[..done] and start.played(turn.route) == turn.building
+  }
+
+  claim every done in 1..result.size {
+    result[done].follows(result[done - 1]) and not result[done].building.is_solved()
+  }
+
+  // It stops early for no other reason.
+  claim if result.size <= route.size and start.played(route[..result.size]) is some(next) {
+    next.is_solved()
+  }
+
   var turns: List<Turn> = [Turn { building: start }]
   for at in route {
     next = turns[turns.size - 1].after(at) else break
