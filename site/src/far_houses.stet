@@ -73,8 +73,8 @@ fn errand_places(building: Building) -> List<Place> {
 // Of the ways to leave each errand at a new window, finds the one that takes the most transfers.
 fn hardest_goal(start: Building) -> Goal? {
   origins = errand_places(start)
-  var count = 0, seen = Set<List<Place>>(), hardest: Goal? = none
-  _ = search.explore(start, position => {
+  var seen = Set<List<Place>>(), hardest: Goal? = none
+  for position in search.explore(start, _ => false, most: most_positions) {
     places = errand_places(position.building)
     has_moved = places.all(place => place != :basket)
       and every at in 0..errands { places[at] != origins[at] }
@@ -84,10 +84,7 @@ fn hardest_goal(start: Building) -> Goal? {
       seen.add(places)
       hardest = Goal { places, par: position.route.size }
     }
-
-    count += 1
-    count == most_positions
-  })
+  }
 
   hardest
 }
