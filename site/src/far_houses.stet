@@ -20,6 +20,8 @@ const trees: List<Text> = ["Linden", "Maple", "Chestnut", "Willow", "Quince", "J
 const homes: List<Text> = ["Court", "Mansions", "House", "Buildings", "Terrace", "Tower"]
 
 pub fn make(number: Number) -> House {
+  claim result.number == number and result.has_true_par()
+
   var rng = random.new(number)
   name = "{trees[rng.below(trees.size)]} {homes[rng.below(homes.size)]}"
   loop {
@@ -30,7 +32,11 @@ pub fn make(number: Number) -> House {
       if place is :window(floor) { draft.parcels[at].home = floor }
     }
 
-    return House { number, name, story: story(draft.parcels), start: draft.built(), par: goal.par }
+    // Par comes from the finished house, and not from the draft, so that the search's proof covers
+    // it.
+    start = draft.built()
+    route = search.shortest_route(start) else panic("the draft's search found a way")
+    return House { number, name, story: story(draft.parcels), start, par: route.size }
   }
 }
 

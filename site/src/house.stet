@@ -1,6 +1,7 @@
 // One puzzle, as a house on the street.
 import ./building { Building }
 import ./rope { Floor }
+import ./search
 
 // Every house has these baskets, from left to right.
 pub table Color | label: Str {
@@ -15,6 +16,9 @@ pub type Number = Int where 1 <= it <= 999_999
 
 // `par` is the fewest transfers that deliver everything.
 pub data House { number: Number, name: Text, story: Text, start: Building, par: Int }
+
+// The house can be solved in its par, and in no fewer transfers.
+pub spec fn House.has_true_par(self) -> Bool { search.is_fewest(@start, @par) }
 
 pub fn House.top_floor(self) -> Floor {
   @start.baskets.map(basket => basket.highest).max() else panic("a house has baskets")

@@ -5,6 +5,8 @@ import ./house { House, Number }
 import ./progress { Progress }
 
 pub fn house_at(number: Number) -> House {
+  claim if number > first_houses.houses.size { result.number == number and result.has_true_par() }
+
   first_houses.houses.get(number - 1) else far_houses.make(number)
 }
 
