@@ -1,7 +1,8 @@
 import ./first_houses { houses }
+import ./model
 import ./street
 
-// The model tries every sequence of transfers, and remembers nothing.
+// This model tries every sequence of transfers, and remembers nothing.
 fn can_finish_within(start: Building, transfers: Int) -> Bool {
   if start.is_solved() { return true }
   if transfers == 0 { return false }
@@ -24,10 +25,25 @@ test "the route that's found delivers everything, in par" {
 }
 
 test "no shorter sequence of transfers does it" {
-  // The model would take too long over houses 10 to 12.
+  // That would take too long over houses 10 to 12, which the next test covers.
   for number in [1, 2, 3, 4, 5, 6, 7, 8, 9, 13, 14, 15, 16] {
     house = street.house_at(number)
     expect not can_finish_within(house.start, house.par - 1)
+  }
+}
+
+test "par, and the way on from every position or the lack of one, agree with the plain model" {
+  set_time_limit(120s)
+  house = street.house_at(each(1..=40))
+  (routes, distances) = (model.routes(house.start), model.distances(house.start))
+  expect distances.get(model.state_of(house.start)) == house.par
+  expect explore(house.start, _ => false).size == routes.size
+
+  for state, route in routes {
+    var building = copy house.start
+    for at in route { _ = building.transfer(at) }
+    expect model.state_of(building) == state
+    expect shortest_route(building)?.size == distances.get(state)
   }
 }
 
