@@ -16,7 +16,7 @@ pub live foreseen: Building? = if game.aimed is some(at)
 
 // Finding advice takes a search, so it isn't done unless it may be shown.
 live advice: Advice? = if game.question == :hint or saved.progress.warns_of_dead_ends {
-  advise(game.house.start, game.turn)
+  advise(game.timeline)
 } else {
   none
 }
@@ -40,5 +40,5 @@ pub live news: List<Text> = match (game.question, @advice) {
 }
 
 pub fn back_up() {
-  for _ in 0..(@steps_back else 0) { game.undo() }
+  if @steps_back is some(count) { game.back_up(count) }
 }

@@ -1,16 +1,14 @@
 // The game that's being played, and the things that a player can do to it.
 import router
-import extra/undo { History }
 import ./house { Number }
 import ./playback { Playback }
 import ./saved
 import ./sounds
 import ./street
-import ./turn { Turn, replay }
+import ./timeline { Timeline }
 
 pub var house = street.house_at(number_in_address() else saved.progress.last_house)
-pub var turn = Turn { building: @house.start }
-var history = History<Turn>.new()
+pub var timeline = Timeline.resume(@house.start, [])
 var motion = Playback(@house.start)
 
 // The player asked for something that changed nothing, and the answer shows until the next change.
@@ -20,13 +18,14 @@ pub var question: Question? = none
 // The parcel that the pointer or the keyboard's focus is on.
 pub var aimed: Int? = none
 
+pub live turn = @timeline.turn()
 pub live building = @turn.building
 pub live transfers = @turn.route.size
 pub live pose = @motion.pose()
 pub live is_moving = @motion.is_moving()
 pub live best = saved.progress.visit(@house.number).best
-pub live can_undo = @history.can_undo()
-pub live can_redo = @history.can_redo()
+pub live can_undo = @timeline.can_undo()
+pub live can_redo = @timeline.can_redo()
 
 // The cheering waits until the picture has caught up.
 pub live is_won = @building.is_solved() and not @is_moving
@@ -48,10 +47,7 @@ task follow_address {
 // Opens a house where it was left, with its history for Undo.
 fn enter(number: Number) {
   if number != @house.number { @house = street.house_at(number) }
-  var turns = replay(@house.start, saved.progress.visit(number).route)
-  @turn = turns.pop() else panic("a replay has its first turn")
-  @history.clear()
-  for earlier in turns { @history.record(earlier) }
+  @timeline = Timeline.resume(@house.start, saved.progress.visit(number).route)
   @motion = Playback(@building)
   @question = none
   @aimed = none
@@ -60,15 +56,14 @@ fn enter(number: Number) {
 
 pub fn transfer(at: Int) {
   if @building.is_solved() { return }
-  next = @turn.after(at) else {
+  before = copy @building
+  if not @timeline.transfer(at) {
     @question = :refused(at)
     sounds.play(:refusal)
     return
   }
 
-  @motion.add_transfer(@building, next.building, next.pulls)
-  @history.record(@turn)
-  @turn = next
+  @motion.add_transfer(before, @building, @turn.pulls)
   note_change()
   sounds.play(if @building.parcels[at].is_delivered() { :delivery } else { :lift })
 }
@@ -88,18 +83,19 @@ action transfer_by_pointer(at: Int) {
 }
 
 pub fn undo() {
-  if @history.undo(edit @turn) { show_jump() }
+  if @timeline.undo() { show_jump() }
 }
 
 pub fn redo() {
-  if @history.redo(edit @turn) { show_jump() }
+  if @timeline.redo() { show_jump() }
 }
 
-// This is a step in the history too, so Undo brings back what was abandoned.
 pub fn start_over() {
-  if @transfers == 0 { return }
-  @history.record(@turn)
-  @turn = Turn { building: @house.start }
+  if @timeline.start_over() { show_jump() }
+}
+
+pub fn back_up(count: Int) {
+  @timeline.back_up(count)
   show_jump()
 }
 

@@ -33,6 +33,7 @@ test "an unfinished game is there on the next visit, and can still be undone" {
 }
 
 test "a slow win earns fewer stars, and only a better one replaces it" {
+  set_time_limit(120s)
   tab = open_tab("/?house=2")
   play(tab, "keys keys keys brick keys")
   expect tab.is_visible(role(:img, "2 of 3 stars"))

@@ -74,9 +74,11 @@ pub fn routes(start: Building) -> Map<State, List<Int>> {
 pub fn distances(start: Building) -> Map<State, Int> {
   var known = Map<State, Int>(), unknown = routes(start).keys(), distance = 0
   loop {
-    found = unknown.filter(state => is_won(start, state) or any at in 0..start.parcels.size {
-      moved(start, state, at) is some(next) and known.has(next)
-    })
+    found = unknown.filter(
+      state => is_won(start, state) or any at in 0..start.parcels.size {
+        moved(start, state, at) is some(next) and known.has(next)
+      }
+    )
 
     if found.is_empty() { return known }
     for state in found { known[state] = distance }

@@ -1,3 +1,4 @@
+import json
 import test_tabs { css, open_tab, role, wait }
 import ./reading { basket_floors, play, score }
 
@@ -89,6 +90,16 @@ test "a dead end is announced, with a way back to the last position that can be 
   expect tab.count(css(".dead-end")) == 0
   play(tab, "brick brick")
   tab.click("Back up 2")
+  wait(1s)
+  expect tab.count(css(".dead-end")) == 0 and score(tab)[0] == "2"
+}
+
+test "Back up goes all the way, from more than a thousand transfers into a dead end" {
+  tab = open_tab("/?house=4")
+  route = [0, 0, 2] + List.filled(1100, 1)
+  tab.store(:local, "progress", json.fill(`{"visits":[[4,{"route":?}]]}`, route))
+  tab.reload()
+  tab.click("Back up 1101")
   wait(1s)
   expect tab.count(css(".dead-end")) == 0 and score(tab)[0] == "2"
 }

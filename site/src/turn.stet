@@ -38,12 +38,15 @@ pub fn replay(start: Building, route: [Int]) -> List<Turn> {
     result[done].follows(result[done - 1]) and not result[done].building.is_solved()
   }
 
+  claim if start.is_solved() { result.size == 1 }
+
   // It stops early for no other reason.
   claim if result.size <= route.size and start.played(route[..result.size]) is some(next) {
-    next.is_solved()
+    next.is_solved() or start.is_solved()
   }
 
   var turns: List<Turn> = [Turn { building: start }]
+  if start.is_solved() { return turns }
   for at in route {
     next = turns[turns.size - 1].after(at) else break
     if next.building.is_solved() { break }

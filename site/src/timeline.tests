@@ -1,0 +1,115 @@
+import test_tabs { css, open_tab, wait }
+import ./first_houses { houses }
+import ./model { State }
+import ./reading { basket_floors, score }
+
+// House 4 has three parcels, and a dead end is never far away.
+const start = houses[3].start
+const distances = model.distances(start)
+
+type Step = dog | keys | bread | undo | redo | restart | reload | back_up
+
+fn state_after(route: [Int]) -> State? {
+  var state = model.state_of(start)
+  for at in route { state = try model.moved(start, state, at) }
+  state
+}
+
+fn transfers_left(route: [Int]) -> Int? { distances.get(try state_after(route)) }
+
+// How many transfers have to come off the end of a route before it can be won.
+fn steps_back(route: [Int]) -> Int {
+  if transfers_left(route) is none { 1 + steps_back(route[..route.size - 1]) } else { 0 }
+}
+
+// The model keeps only routes, in two stacks, and works out the rest afresh each time.
+data Stacks { route: List<Int> = [], past: List<List<Int>> = [], future: List<List<Int>> = [] }
+
+fn Stacks.go_to(edit self, take route: List<Int>) {
+  @past.push(replace(edit @route, route))
+  @future = []
+}
+
+fn Stacks.follow(edit self, step: Step) {
+  is_won = transfers_left(@route) == 0
+  match step {
+    :dog | :keys | :bread => {
+      longer = @route + [Int(step)]
+      if not is_won and state_after(longer) is not none { @go_to(longer) }
+    }
+    :undo => if @past.pop() is some(earlier) { @future.push(replace(edit @route, earlier)) }
+    :redo => if @future.pop() is some(later) { @past.push(replace(edit @route, later)) }
+    :restart => if not @route.is_empty() { @go_to([]) }
+    :reload => {
+      if is_won { @route = [] }
+      @past = List.filled_by(@route.size, done => @route[..done].list())
+      @future = []
+    }
+    :back_up => for _ in 0..steps_back(@route) { @follow(:undo) }
+  }
+}
+
+test "a Timeline agrees with two stacks of routes" (steps: List<Step>) {
+  var timeline = Timeline.resume(start, []), stacks = Stacks {}
+  for step in steps {
+    match step {
+      :dog | :keys | :bread => _ = timeline.transfer(Int(step))
+      :undo => _ = timeline.undo()
+      :redo => _ = timeline.redo()
+      :restart => _ = timeline.start_over()
+      :reload => {
+        is_won = timeline.turn().building.is_solved()
+        timeline = Timeline.resume(start, if is_won { [] } else { timeline.turn().route })
+      }
+      :back_up => timeline.back_up(steps_back(stacks.route))
+    }
+
+    stacks.follow(step)
+    expect timeline.turn().route == stacks.route
+    expect model.state_of(timeline.turn().building) == state_after(stacks.route)
+    expect timeline.can_undo() != stacks.past.is_empty()
+    expect timeline.can_redo() != stacks.future.is_empty()
+  }
+}
+
+// Takes each step on the page and in the model, and compares what a player would see.
+fn expect_page_to_follow(steps: [Step]) {
+  tab = open_tab("/?house=4")
+  tab.click("Turn sound off")
+  tab.set_frame_rate(4)
+  var stacks = Stacks {}
+  for step in steps {
+    match step {
+      :dog | :keys | :bread => tab.press("{Int(step) + 1}")
+      :undo => tab.press("z")
+      :redo => tab.press("y")
+      :restart => tab.press("r")
+      :reload => tab.reload()
+      :back_up => if steps_back(stacks.route) > 0 { tab.click(css(".dead-end button")) }
+    }
+
+    stacks.follow(step)
+    wait(5s)
+    count = steps_back(stacks.route)
+    expect score(tab)[0] == "{stacks.route.size}"
+    expect state_after(stacks.route)?.floors.map(floor => F64(floor)) == basket_floors(tab)
+    expect tab.texts(css(".dead-end button")).first()
+      == if count > 0 { "Back up {count}" } else { none }
+    expect tab.is_disabled("Undo") == stacks.past.is_empty()
+    expect tab.is_disabled("Redo") == stacks.future.is_empty()
+  }
+}
+
+test "Back up finds its way after Restart, Redo and a reload" with test_tabs {
+  set_time_limit(120s)
+  dead_end: List<Step> = [:dog, :dog, :bread, :keys, :keys]
+  expect steps_back([0, 0, 2, 1, 1]) == 3
+  sequels: List<List<Step>> = [
+    [:restart, :undo, :back_up, :redo, :redo, :back_up],
+    [:restart, :bread, :dog, :dog, :back_up, :undo, :undo, :undo, :undo, :back_up],
+    [:undo, :reload, :back_up, :redo, :keys, :back_up],
+    [:back_up, :keys, :bread, :bread, :keys, :undo, :redo, :reload],
+  ]
+
+  expect_page_to_follow(dead_end + sequels[each(0..4)])
+}
