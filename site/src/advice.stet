@@ -1,6 +1,7 @@
 // What to tell a player who's stuck. The rope only ever spends height, so a game can reach a dead
 // end.
-import ./search
+import ./building { Building }
+import ./search { can_be_won, is_fewest, wins }
 import ./timeline { Timeline }
 
 // `left` counts the transfers to a win, including this one.
@@ -8,8 +9,31 @@ pub type Advice = transfer(at: Int, left: Int) | back_up(transfers: Int)
 
 // There's no advice for a game that has been won.
 pub fn advise(timeline: Timeline) -> Advice? {
+  spec now = timeline.turn()
+  claim (result is none) == now.building.is_solved()
+
+  // Nobody is told of a dead end while a win is still possible, and nobody is led on without one.
+  claim (result is some(:back_up(_))) == not can_be_won(now.building)
+
+  // A hint is allowed by the rules, and is the first transfer of a shortest win.
+  claim if result is some(:transfer(at, left)) {
+    is_fewest(now.building, left)
+      and now.building.after(at) is some(next)
+      and is_fewest(next.building, left - 1)
+  }
+
+  // The way back ends at a position that can be won, and passes no other.
+  claim if result is some(:back_up(count)) {
+    1 <= count <= now.route.size and every fewer in 0..=count {
+      timeline.without_last(fewer) is some(building) and can_be_won(building) == (fewer == count)
+    }
+  }
+
+  prove wins(now.building, []) == now.building.is_solved()
   if search.shortest_route(timeline.turn().building) is some(route) {
-    return :transfer(try route.first(), route.size)
+    at = try route.first()
+    proof goes_on(now.building, route)
+    return :transfer(at, route.size)
   }
 
   for count in 1..=timeline.turn().route.size {
@@ -18,5 +42,31 @@ pub fn advise(timeline: Timeline) -> Advice? {
     }
   }
 
+  // Only a house that has no solution gets this far.
+  prove timeline.without_last(now.route.size) == timeline.start
+  prove not can_be_won(timeline.start)
   panic("every house can be solved from its start")
+}
+
+// The rest of a shortest win is a shortest win from where its first transfer leads.
+proof fn goes_on(start: Building, route: List<Int>) {
+  require route.size > 0 and wins(start, route) and is_fewest(start, route.size)
+  claim start.after(route[0]) is some(next) and is_fewest(next.building, route.size - 1)
+
+  starts_with(start, route[0], route[1..])
+  prove [route[0]] + route[1..] == route
+  prove every rest: List<Int> {
+    if start.after(route[0]) is some(next) {
+      wins(start, [route[0]] + rest) == wins(next.building, rest)
+    }
+  } by {
+    starts_with(start, route[0], rest)
+  }
+}
+
+proof fn starts_with(start: Building, at: Int, rest: [Int]) {
+  claim start.played([at] + rest)
+    == if start.after(at) is some(next) { next.building.played(rest) } else { none }
+
+  if rest.size > 0 { starts_with(start, at, rest[..rest.size - 1]) }
 }

@@ -1,7 +1,9 @@
-import ./first_houses { houses }
+import ./first_houses
+import ./house { Number }
+import ./model
+import ./street
 
-test "however a game has gone, following the advice wins it" (choices: List<u8>, index: u8) {
-  start = houses[Int(index) % 10].start
+fn expect_advice_to_win(start: Building, choices: [u8]) {
   var timeline = Timeline.resume(start, [])
   for choice in choices {
     _ = timeline.transfer(Int(choice) % start.parcels.size)
@@ -25,4 +27,37 @@ test "however a game has gone, following the advice wins it" (choices: List<u8>,
   }
 
   expect timeline.turn().building.is_solved() and advise(timeline) is none
+}
+
+test "however a game has gone, following the advice wins it" (choices: List<u8>) {
+  for house in first_houses.houses { expect_advice_to_win(house.start, choices) }
+}
+
+test "so it does at a made-up house" (choices: List<u8>, number: Number) {
+  expect_advice_to_win(street.house_at(number).start, choices)
+}
+
+test "the advice at every position is the plain model's" {
+  start = street.house_at(each(1..=16)).start
+  distances = model.distances(start)
+  for state, route in model.routes(start, ends_at_wins: true) {
+    timeline = Timeline.resume(start, route)
+    expect timeline.turn().route == route
+
+    var passed: List<model.State> = [model.state_of(start)]
+    for at in route {
+      passed.push(model.moved(start, passed[passed.size - 1], at) else panic("a route was refused"))
+    }
+
+    match advise(timeline) else panic("a game that isn't won has advice") {
+      :transfer(at, left) => {
+        next = model.moved(start, state, at) else panic("the advice broke the rules")
+        expect distances.get(state) == left and distances.get(next) == left - 1
+      }
+      :back_up(count) => {
+        expect count > 0
+        expect passed.find_last_where(earlier => distances.has(earlier)) == route.size - count
+      }
+    }
+  }
 }

@@ -56,11 +56,12 @@ pub fn moved(start: Building, take state: State, at: Int) -> State? {
   }
 }
 
-// Every state that can be reached, with some route to it.
-pub fn routes(start: Building) -> Map<State, List<Int>> {
+// Every state that can be reached, with some route to it. The page ends a game at a win, but the
+// search can go on. With `ends_at_wins`, the wins and what lies beyond them are left out.
+pub fn routes(start: Building, ends_at_wins: Bool = false) -> Map<State, List<Int>> {
   var found = Map<State, List<Int>>(), to_try: List<(State, List<Int>)> = [(state_of(start), [])]
   while to_try.pop() is some((state, route)) {
-    if found.has(state) { continue }
+    if found.has(state) or (ends_at_wins and is_won(start, state)) { continue }
     found[state] = route
     for at in 0..start.parcels.size {
       if moved(start, state, at) is some(next) { to_try.push((next, route + [at])) }
