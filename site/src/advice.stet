@@ -42,8 +42,10 @@ pub fn advise(timeline: Timeline) -> Advice? {
     }
   }
 
-  // Only a house that has no solution gets this far.
+  // The last position that was tried is the start.
   prove timeline.without_last(now.route.size) == timeline.start
+
+  // So only a house that has no solution gets this far.
   prove not can_be_won(timeline.start)
   panic("every house can be solved from its start")
 }
@@ -54,13 +56,12 @@ proof fn goes_on(start: Building, route: List<Int>) {
   claim start.after(route[0]) is some(next) and is_fewest(next.building, route.size - 1)
 
   starts_with(start, route[0], route[1..])
-  prove [route[0]] + route[1..] == route
+
+  // A shorter win from there would make a shorter one from here.
   prove every rest: List<Int> {
     if start.after(route[0]) is some(next) {
       wins(start, [route[0]] + rest) == wins(next.building, rest)
     }
-  } by {
-    starts_with(start, route[0], rest)
   }
 }
 

@@ -166,6 +166,7 @@ pub fn settle(edit baskets: List<Basket>, friction: Friction) -> List<Pull> {
 
   var pulls = List<Pull>()
   loop {
+    // Most of the claims above hold after every pull, and not just at the end.
     invariant only_floors_differ(old baskets, baskets)
     invariant hanging_rope(baskets) == hanging_rope(old baskets)
     invariant is_moved_by_weight(old baskets, baskets, friction)

@@ -52,13 +52,8 @@ pub fn explore(
 
   var visited = 0
   while visited < found.size {
-    invariant is_searched(start, found, visited) and is_queue(start, found, seen, visited)
-    invariant every position in found { not is_goal(position.building) }
-
     for at in 0..start.parcels.size {
-      invariant visited < found.size
       invariant is_searched(start, found, visited) and is_queue(start, found, seen, visited)
-      invariant every position in found { not is_goal(position.building) }
       invariant every earlier in 0..at { is_tried(found, found[visited], earlier) }
 
       next = step(found[visited], at) else continue
