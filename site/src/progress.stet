@@ -1,5 +1,5 @@
 // What's kept between visits.
-import json { Json }
+import json { Json, RawJson }
 import ./house { Number }
 import ./turn { Turn }
 
@@ -63,31 +63,28 @@ pub fn Progress.record(edit self, number: Number, turn: Turn) {
 // Reads what was saved. A value that can't be read takes its default, and the rest are kept.
 pub fn Progress.read(text: Str) -> Progress? {
   if json.try_decode<Progress>(text) is some(whole) { return whole }
-  lenient = json.Options { allow_duplicates: true, keep_deeper_raw: true }
-  saved = json.parse_with(text, lenient) catch _ { return none }
+  saved = try json.try_decode<Map<Text, RawJson>>(text)
   var progress = Progress {}
-  if saved.at("visits").value() is :list(entries) { progress.visits = readable_visits(entries) }
-  if readable<Number>(saved.at("last_house")) is some(number) { progress.last_house = number }
-  if saved.at("warns_of_dead_ends").as_bool() is some(is_on) { progress.warns_of_dead_ends = is_on }
-  if saved.at("has_sound").as_bool() is some(is_on) { progress.has_sound = is_on }
-  progress
-}
-
-fn readable_visits(entries: json.Items) -> Map<Int, Visit> {
-  var visits = Map<Int, Visit>()
-  for entry in copy entries {
-    number = entry.item(0).as_int() else continue
-    edit visit = visits.get_or_insert(number, Visit {})
-    if readable<Size>(entry.item(1).at("best")) is some(best) {
+  for entry in readable<List<RawJson>>(saved.get("visits")) else [] {
+    pair = readable<List<RawJson>>(entry) else continue
+    number = readable<Int>(pair.get(0)) else continue
+    fields = readable<Map<Text, RawJson>>(pair.get(1)) else continue
+    edit visit = progress.visits.get_or_insert(number, Visit {})
+    if readable<Size>(fields.get("best")) is some(best) {
       visit.best = min(best, visit.best else best)
     }
 
-    if readable<List<Int>>(entry.item(1).at("route")) is some(route) { visit.route = route }
+    if readable<List<Int>>(fields.get("route")) is some(route) { visit.route = route }
   }
 
-  visits
+  if readable<Number>(saved.get("last_house")) is some(number) { progress.last_house = number }
+  if readable<Bool>(saved.get("warns_of_dead_ends")) is some(is_on) {
+    progress.warns_of_dead_ends = is_on
+  }
+
+  if readable<Bool>(saved.get("has_sound")) is some(is_on) { progress.has_sound = is_on }
+  progress
 }
 
-fn readable<T: Json + Owned>(node: json.Node) -> T? {
-  node.decode<T>() catch _ { return none }
-}
+// This avoids `json.parse` and `json.decode`, whose error messages would add a lot to the page.
+fn readable<T: Json + Owned>(value: RawJson?) -> T? { json.try_decode<T>((try value).text()) }
