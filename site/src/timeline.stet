@@ -18,8 +18,12 @@ pub type Timeline { pub readonly start: Building, turns: List<Turn>, now: Size }
 pub fn Timeline.resume(start: Building, route: [Int]) -> Timeline {
   claim result.start == start and not result.can_redo()
   claim result.turn().route.is_prefix_of(route) and result.now == result.turn().route.size
-  claim result.turn().route == route or any done in 0..=route.size {
-    if start.played(route[..done]) is some(building) { building.is_solved() }
+
+  // It leaves out the rest of the route only if the next transfer is refused, or the game would be
+  // over.
+  spec done = result.turn().route.size
+  claim if done < route.size and start.played(route[..done + 1]) is some(next) {
+    next.is_solved() or start.is_solved()
   }
 
   turns = replay(start, route)
