@@ -12,16 +12,24 @@ It's written in Stet, whose pages are experimental. It has only been tried in Ch
     stet test           # runs the tests, some of them in Chromium
     stet release        # writes the site to site/dist
 
+After editing the rules or the houses, also check that no house has changed. That takes over ten
+minutes on four cores, so the gate only checks a sample.
+
+    stet build slow/every_house.stet && tmp/every_house
+
 ## How to play
 
 Click a glowing parcel, or its button, to move it between a basket and the window on that basket's
 left. Point at it first to see where the baskets would go. The keys 1 to 6 move parcels too, and `?`
-lists the other keys.
+lists the other keys. A double click is one transfer, and so is a key that's held down, but every
+separate press of a key counts.
 
 Nothing rises unless something heavier sinks, so you can reach a dead end. The page says when you
 have, unless you turn that off. Undo and hints cost nothing. Par is the fewest transfers possible
 and earns three stars, and up to half as many again, rounded up, earns two. Your browser keeps your
 best scores and unfinished games, and an address such as `?house=7` opens the same house for anyone.
+If a saved score, game or setting can't be read, only that one is lost. If what's saved isn't JSON
+at all, the page starts afresh.
 
 ## The rules
 
@@ -42,34 +50,77 @@ The brief leaves some things open, and they're settled like this.
 
 ## What's proved
 
-These hold for any row of baskets and any transfers. The claims are in rope.stet, building.stet,
-turn.stet and progress.stet.
+These hold for any row of baskets and any transfers. A proof says nothing about a call that panics
+or never ends, and only settling is proved to end.
+
+**The rope and a transfer** (rope.stet, building.stet)
 
 - The length of hanging rope never changes, and each basket is at a whole floor between its stops.
 - A basket weighs what it does when it's empty, plus the parcels in it.
 - Settling always ends, and leaves no pair that has room to move and differs by more than the friction.
 - After a transfer, every basket that sank outweighs every basket that rose by more than the friction.
-- The pair that's chosen to move next is the heaviest with room to sink and the lightest with room
-  to rise, with ties going to the left, and its move ends with one of them at a stop.
+- The pulls that a transfer lists account for all the movement, and are in order. Given where the
+  earlier ones left the baskets, each pairs the heaviest with room to sink and the lightest with
+  room to rise, with ties going to the left, and ends with one of them at a stop.
 - A transfer succeeds exactly when the parcel is in its basket or at the window level with it. That
   parcel changes sides at that floor, and no other parcel is loaded, unloaded or moved to another
   window. A transfer that's refused changes nothing.
 - A house counts as solved exactly when every wanted parcel is at its own window.
-- Recording a game never loses a best score or makes it worse, and only a win changes one. Keeping
-  that record in the browser is only tested.
+
+**A game** (turn.stet, timeline.stet)
+
+- After any transfers, Undo, Redo, Restart and resuming, the baskets and parcels are where the
+  counted transfers lead from the house's start. No transfer follows a win.
+- Undo takes back one transfer, or a Restart, and Redo brings it back. Backing up takes back exactly
+  as many transfers as it's asked to.
+- An unfinished game that's resumed from its list of transfers is just as it was left. A list that
+  was tampered with is replayed until a transfer is refused or would win.
+
+**Par, hints and dead ends** (search.stet, advice.stet, far_houses.stet, house.stet)
+
+- The search finds a win whenever there is one, and no win is shorter.
+- A made-up house can be solved in its par, and in no fewer transfers.
+- A hint is the first transfer of a shortest win, and its count of those that are left is right.
+- The advice is to back up exactly when no win is possible any more, and it goes back to the latest
+  position that can be won.
+- A win in par earns three stars, one in up to half as many again, rounded up, earns two, and any
+  other earns one.
+
+**Scores** (progress.stet)
+
+- Recording a win makes its transfers the best score, unless that was already fewer, and clears the
+  saved game. Recording an unfinished game keeps its transfers, and leaves the best score alone.
+- It never loses a best score or makes it worse, and changes no other house and no setting.
+
+The proofs stop at those functions. That the page calls them with the right house and turn, and
+shows and saves what they return, is only tested.
 
 ## What's only tested
 
-- That settling makes those moves one after another. It's compared with a model that moves one floor
-  at a time.
-- Par, hints and dead ends. The search is compared with trying every sequence of transfers on 13
-  houses, and following the hints has to win from random positions in the first ten.
-- That made-up houses can be solved in their par, for the numbers up to 100 and a sample of the rest.
-  One is made by trying random drafts until one will do, and nothing proves that this ends.
+- The pars of the twelve set houses, which are written by hand. Each is compared with the proved
+  search, and with a plain model of the game that shares none of its code.
+- That the claims say what the rules mean. That model agrees with the search at every position of
+  houses 1 to 40, dead ends included, and with the advice at every position of houses 1 to 16.
+- That a number opens the house that it always has. The tests pin houses 1 to 500, the houses of the
+  day for 2027 and 111 more, and check that the page makes three of them as they do.
+  slow/every_house.stet pins all 999,999.
+- That making up a house ends, since it tries random drafts until one will do. That same program
+  makes every one.
+- That a house suits the picture, for the numbers up to 100 and a sample of the rest.
+- Keeping scores and games in the browser, and rescuing the good entries from beside a bad one.
+- The buttons and keys, including Back up after Restart, Redo and a reload, and the guard against a
+  double click.
 - Everything that's drawn or said. Page tests read back the baskets, stops, parcels, weights, scores
   and sentences, and check that the drawn rope keeps its length in each frame of a move.
 
 No test listens to the sounds.
+
+## What's checked as it runs
+
+Each of these would panic if it were false.
+
+- A made-up house has a solution. It's searched once more when it's finished, which gives its par.
+- A dead end has a way back. It's proved that this can only fail in a house that has no solution.
 
 ## The code
 
@@ -77,7 +128,7 @@ It's all in site/src. A file's tests and styles are beside it.
 
 | Files | What they have |
 |-|-|
-| rope, parcel, building, turn | The rules |
+| rope, parcel, building, turn, timeline | The rules, and the history for Undo |
 | house, first_houses, far_houses, street | The puzzles |
 | search, advice, words, progress | Shortest routes, hints, sentences and scores |
 | layout, pose, playback | Where things are drawn, from frame to frame |
@@ -85,7 +136,8 @@ It's all in site/src. A file's tests and styles are beside it.
 | scene, scenery, rigging, cargo, item_art | The picture |
 | app, panel, stars, street_map, help | The rest of the page |
 
-Of Stet's own parts, the page uses the look, icons, dialog, shortcuts and extra/undo. It leaves out
-toasts, since its messages have to stay until the next move, and tooltips, since what a parcel would
-do is drawn in the picture. It also leaves out extra/sortable, because a parcel has only one place to
-go, so a drag simply counts as a click.
+Of Stet's own parts, the page uses the look, icons, dialog and shortcuts. It leaves out toasts, since
+its messages have to stay until the next move, and tooltips, since what a parcel would do is drawn in
+the picture. It leaves out extra/sortable, because a parcel has only one place to go, so a drag simply
+counts as a click. And it leaves out extra/undo, because Back up relies on the history agreeing with
+the route, and no claim can see that part's steps.
