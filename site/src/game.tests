@@ -56,6 +56,15 @@ test "two tabs keep each other's scores" {
   expect score(first) == ["0", "3", "3"] and score(second) == ["0", "2", "2"]
 }
 
+test "a tab that was left open doesn't save its old game over another tab's" {
+  (forgotten, playing) = (open_tab("/?house=4"), open_tab("/?house=4"))
+  play(playing, "bread bread keys dog")
+  playing.close()
+  play(forgotten, "dog")
+  forgotten.reload()
+  expect score(forgotten) == ["5", "6"]
+}
+
 test "an address that names no house opens the first" {
   for asked in ["0", "-4", "dog", "1000000", "99999999999999999999999"] {
     expect open_tab("/?house={asked}").texts(css("h2")) == ["No. 1 Still Warm"]
