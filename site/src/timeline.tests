@@ -1,4 +1,5 @@
-import test_tabs { css, open_tab, wait }
+import random
+import test_tabs { BrowserTab, css, open_tab, wait }
 import ./first_houses { houses }
 import ./model { State }
 import ./reading { basket_floors, score }
@@ -72,31 +73,44 @@ test "a Timeline agrees with two stacks of routes" (steps: List<Step>) {
   }
 }
 
-// Takes each step on the page and in the model, and compares what a player would see.
-fn expect_page_to_follow(steps: [Step]) {
+fn take_step(tab: BrowserTab, edit stacks: Stacks, step: Step) {
+  match step {
+    :dog | :keys | :bread => tab.press("{Int(step) + 1}")
+    :undo => tab.press("z")
+    :redo => tab.press("y")
+    :restart => tab.press("r")
+    :reload => tab.reload()
+    :back_up => if steps_back(stacks.route) > 0 { tab.click(css(".dead-end button")) }
+  }
+
+  stacks.follow(step)
+  wait(5s)
+}
+
+// Compares what a player would see with the model.
+fn expect_shown(tab: BrowserTab, stacks: Stacks) {
+  count = steps_back(stacks.route)
+  expect score(tab)[0] == "{stacks.route.size}"
+  expect state_after(stacks.route)?.floors.map(floor => F64(floor)) == basket_floors(tab)
+  expect tab.texts(css(".dead-end button")).first()
+    == if count > 0 { "Back up {count}" } else { none }
+  expect tab.is_disabled("Undo") == stacks.past.is_empty()
+  expect tab.is_disabled("Redo") == stacks.future.is_empty()
+}
+
+fn open_house() -> BrowserTab {
   tab = open_tab("/?house=4")
-  tab.click("Turn sound off")
+  if tab.is_visible("Turn sound off") { tab.click("Turn sound off") }
   tab.set_frame_rate(4)
+  tab
+}
+
+fn expect_page_to_follow(steps: [Step]) {
+  tab = open_house()
   var stacks = Stacks {}
   for step in steps {
-    match step {
-      :dog | :keys | :bread => tab.press("{Int(step) + 1}")
-      :undo => tab.press("z")
-      :redo => tab.press("y")
-      :restart => tab.press("r")
-      :reload => tab.reload()
-      :back_up => if steps_back(stacks.route) > 0 { tab.click(css(".dead-end button")) }
-    }
-
-    stacks.follow(step)
-    wait(5s)
-    count = steps_back(stacks.route)
-    expect score(tab)[0] == "{stacks.route.size}"
-    expect state_after(stacks.route)?.floors.map(floor => F64(floor)) == basket_floors(tab)
-    expect tab.texts(css(".dead-end button")).first()
-      == if count > 0 { "Back up {count}" } else { none }
-    expect tab.is_disabled("Undo") == stacks.past.is_empty()
-    expect tab.is_disabled("Redo") == stacks.future.is_empty()
+    take_step(tab, edit stacks, step)
+    expect_shown(tab, stacks)
   }
 }
 
@@ -112,4 +126,51 @@ test "Back up finds its way after Restart, Redo and a reload" with test_tabs {
   ]
 
   expect_page_to_follow(dead_end + sequels[each(0..4)])
+}
+
+type Side = left | right
+
+fn Stacks.unfinished(self) -> List<Int> {
+  if transfers_left(@route) == 0 { [] } else { @route }
+}
+
+// A house has one game. A tab that's behind catches up as its player would, by a restart if it has
+// to and then a transfer at a time, so Undo can bring back whatever it showed.
+fn Stacks.catch_up(edit self, route: [Int]) {
+  if @unfinished() == route { return }
+  if route.size < @route.size or route[..@route.size] != @route { @go_to([]) }
+  while @route.size < route.size { @go_to(route[..@route.size + 1].list()) }
+}
+
+fn expect_tabs_to_share(moves: [(Side, Step)]) {
+  tabs = [open_house(), open_house()]
+  var models = [Stacks {}, Stacks {}]
+  for (side, step) in moves {
+    (acting, watching) = (Int(side), 1 - Int(side))
+    take_step(tabs[acting], edit models[acting], step)
+    route = models[acting].unfinished()
+    models[watching].catch_up(route)
+    for i, tab in tabs { expect_shown(tab, models[i]) }
+  }
+}
+
+// These run in Chromium, where a test with parameters would take many minutes.
+test "two tabs at one house play one game, and neither loses a position" with test_tabs {
+  set_time_limit(120s)
+  var rng = random.new(each(0..5))
+  expect_tabs_to_share(
+    List.filled_by(20, _ => (Side.all[rng.below(2)], Step.all[rng.below(Step.all.size)]))
+  )
+}
+
+test "so they do around a win, which random steps seldom reach" with test_tabs {
+  set_time_limit(120s)
+  win: List<Step> = [:bread, :bread, :keys, :dog, :dog, :keys]
+  sequels: List<List<(Side, Step)>> = [
+    [(:right, :undo), (:left, :keys), (:left, :undo), (:right, :redo)],
+    [(:right, :dog), (:left, :undo), (:left, :undo), (:right, :undo)],
+    [(:left, :restart), (:right, :reload), (:left, :undo), (:left, :undo)],
+  ]
+
+  expect_tabs_to_share(win.map(step => (Side.left, step)) + sequels[each(0..3)])
 }
