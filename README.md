@@ -28,6 +28,7 @@ Nothing rises unless something heavier sinks, so you can reach a dead end. The p
 have, unless you turn that off. Undo and hints cost nothing. Par is the fewest transfers possible
 and earns three stars, and up to half as many again, rounded up, earns two. Your browser keeps your
 best scores and unfinished games, and an address such as `?house=7` opens the same house for anyone.
+Two tabs at one house play the same game, and Undo in either brings back what that tab showed before.
 If a saved score, game or setting can't be read, only that one is lost. If what's saved isn't JSON
 at all, the page starts afresh.
 
@@ -75,6 +76,8 @@ or never ends, and only settling is proved to end.
   as many transfers as it's asked to.
 - An unfinished game that's resumed from its list of transfers is just as it was left. A list that
   was tampered with is replayed until a transfer is refused or would win.
+- Catching up with a game from another tab leads where resuming it would, and leaves all that was
+  played here for Undo.
 
 **Par, hints and dead ends** (search.stet, advice.stet, far_houses.stet, house.stet)
 
@@ -108,6 +111,7 @@ shows and saves what they return, is only tested.
   makes every one.
 - That a house suits the picture, for the numbers up to 100 and a sample of the rest.
 - Keeping scores and games in the browser, and rescuing the good entries from beside a bad one.
+- That two tabs at one house keep up with each other.
 - The buttons and keys, including Back up after Restart, Redo and a reload, and the guard against a
   double click.
 - Everything that's drawn or said. Page tests read back the baskets, stops, parcels, weights, scores

@@ -24,6 +24,7 @@ pub live transfers = @turn.route.size
 pub live pose = @motion.pose()
 pub live is_moving = @motion.is_moving()
 pub live best = saved.progress.visit(@house.number).best
+live saved_route = saved.progress.visit(@house.number).route
 pub live can_undo = @timeline.can_undo()
 pub live can_redo = @timeline.can_redo()
 
@@ -52,6 +53,17 @@ fn enter(number: Number) {
   @question = none
   @aimed = none
   saved.note_visit(number)
+}
+
+// A house has one saved game, so a tab that fell behind another would save its own over it.
+task follow_other_tabs {
+  restart on @saved_route
+
+  if @saved_route == @turn.unfinished_route() { return }
+  @timeline.catch_up(@saved_route)
+  @motion.rewind_to(@building)
+  @question = none
+  @aimed = none
 }
 
 pub fn transfer(at: Int) {

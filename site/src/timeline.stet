@@ -81,6 +81,22 @@ spec fn Timeline.is_step_from(self, earlier: Timeline) -> Bool {
     and @turns == earlier.turns[..@now] + [@turn()]
 }
 
+// Goes on to a game that was played somewhere else, by way of a restart if it doesn't continue this
+// one.
+pub fn Timeline.catch_up(edit self, route: [Int]) {
+  claim @start == old @start and @turn().route == Timeline.resume(@start, route).turn().route
+
+  // Undo can still bring back this turn, and each one before it.
+  claim (old @turns)[..old @now + 1].is_prefix_of(@turns) and @now >= old @now
+
+  turns = replay(@start, route)
+  done = @turn().route.size
+  is_continued = done < turns.size and turns[done].route == @turn().route
+  @turns.truncate(@now + 1)
+  @turns.extend(turns[if is_continued { done + 1 } else { 0 }..])
+  @now = @turns.size - 1
+}
+
 // Returns false if there's nothing to undo.
 pub fn Timeline.undo(edit self) -> Bool {
   claim result == (old @now > 0)
