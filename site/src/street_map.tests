@@ -27,6 +27,16 @@ test "choosing the house that's open keeps its game" {
   expect tab.count(css("dialog")) == 0 and score(tab) == ["1", "3"]
 }
 
+test "it keeps the history too, though the link that opened the house had more in it" {
+  tab = open_tab("/?house=2&from=mail")
+  play(tab, "keys brick")
+  tab.click("Restart")
+  tab.click("Houses")
+  tab.click(css("nav a[aria-current]"))
+  tab.press("z")
+  expect score(tab) == ["2", "3"]
+}
+
 test "walking on leads to the first far house that isn't solved" {
   tab = open_tab("/")
   tab.store(:local, "progress", `{"visits":[[13,{"best":20}],[14,{"route":[0]}]]}`)
