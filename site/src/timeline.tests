@@ -98,8 +98,8 @@ fn expect_shown(tab: BrowserTab, stacks: Stacks) {
   expect tab.is_disabled("Redo") == stacks.future.is_empty()
 }
 
-fn open_house() -> BrowserTab {
-  tab = open_tab("/?house=4")
+fn open_house(address: Str = "/?house=4") -> BrowserTab {
+  tab = open_tab(address)
   if tab.is_visible("Turn sound off") { tab.click("Turn sound off") }
   tab.set_frame_rate(4)
   tab
@@ -173,4 +173,44 @@ test "so they do around a win, which random steps seldom reach" with test_tabs {
   ]
 
   expect_tabs_to_share(win.map(step => (Side.left, step)) + sequels[each(0..3)])
+}
+
+// What a player can do without playing or leaving the house.
+type Aside = street | back_and_forth | hint | warnings | other_house_in_other_tab
+
+fn take_aside(tab: BrowserTab, aside: Aside) {
+  match aside {
+    :street => {
+      tab.click("Houses")
+      tab.click(css("nav a[aria-current]"))
+    }
+    :back_and_forth => {
+      tab.back()
+      tab.forward()
+    }
+    :hint => tab.press("h")
+    :warnings => for _ in 0..2 { tab.click("Warn me at dead ends") }
+    :other_house_in_other_tab => {
+      other = open_tab("/?house=2")
+      other.press("1")
+      other.close()
+    }
+  }
+}
+
+test "nothing but playing changes the game or its history" with test_tabs {
+  set_time_limit(120s)
+  games: List<List<Step>> = [
+    [:bread, :bread, :restart, :keys, :undo],
+    [:dog, :dog, :bread, :keys, :undo],
+    [:bread, :bread, :keys, :dog, :dog, :keys],
+  ]
+
+  tab = open_house(address: each("/?house=4&from=mail", "/?house=04#top"))
+  var stacks = Stacks {}
+  for step in games[each(0..3)] { take_step(tab, edit stacks, step) }
+  for aside in Aside.all {
+    take_aside(tab, aside)
+    expect_shown(tab, stacks)
+  }
 }
