@@ -8,8 +8,9 @@ import ./street
 import ./timeline { Timeline }
 
 pub var house = street.house_at(number_in_address() else saved.progress.last_house)
-pub var timeline = Timeline.resume(@house.start, [])
-var motion = Playback(@house.start)
+live saved_route = saved.progress.visit(@house.number).route
+pub var timeline = Timeline.resume(@house.start, @saved_route)
+var motion = Playback(@timeline.turn().building)
 
 // The player asked for something that changed nothing, and the answer shows until the next change.
 pub type Question = hint | refused(at: Int)
@@ -24,7 +25,6 @@ pub live transfers = @turn.route.size
 pub live pose = @motion.pose()
 pub live is_moving = @motion.is_moving()
 pub live best = saved.progress.visit(@house.number).best
-live saved_route = saved.progress.visit(@house.number).route
 pub live can_undo = @timeline.can_undo()
 pub live can_redo = @timeline.can_redo()
 
@@ -42,17 +42,17 @@ task follow_address {
     return
   }
 
-  enter(number)
+  if number != @house.number { enter(number) }
+  saved.note_visit(number)
 }
 
 // Opens a house where it was left, with its history for Undo.
 fn enter(number: Number) {
-  if number != @house.number { @house = street.house_at(number) }
-  @timeline = Timeline.resume(@house.start, saved.progress.visit(number).route)
+  @house = street.house_at(number)
+  @timeline = Timeline.resume(@house.start, @saved_route)
   @motion = Playback(@building)
   @question = none
   @aimed = none
-  saved.note_visit(number)
 }
 
 // A house has one saved game, so a tab that fell behind another would save its own over it.

@@ -27,7 +27,9 @@ pub fn Turn.after(self, at: Int) -> Turn? {
 }
 
 // The route that's saved for this turn. A win leaves no game to come back to.
-pub fn Turn.unfinished_route(self) -> List<Int> { if @building.is_solved() { [] } else { @route } }
+pub fn Turn.unfinished_route(self) -> List<Int> {
+  if @building.is_solved() { [] } else { @route }
+}
 
 // Every turn of a saved game, from the start. What's saved could have been changed by hand, so this
 // stops at a transfer that the rules refuse, and short of a win.
