@@ -1,4 +1,4 @@
-import test_tabs { css, open_blank_tab, open_tab, wait }
+import test_tabs { BrowserTab, css, open_blank_tab, open_tab, wait }
 import ./reading { basket_floors, drawn_rope, floor_of, loop_floors, play, position, score }
 
 with test_tabs
@@ -74,6 +74,19 @@ test "so is a double click on a parcel's button, but a slower second click count
   wait(150ms)
   tab.click(css("li button"))
   expect score(tab) == ["2", "2", "2"]
+}
+
+// `double_click` takes no time, so this sends a click that the browser counts as the second of two.
+fn finish_double_click(tab: BrowserTab, target: Str) {
+  tab.fire_event(target, "click", detail: "2")
+}
+
+test "a double click that takes 400 ms is one transfer too" {
+  tab = open_tab("/?house=2")
+  tab.click("Load the keys")
+  wait(400ms)
+  finish_double_click(tab, "Unload the keys")
+  expect score(tab) == ["1", "3"]
 }
 
 test "pointing at a parcel shows where the baskets would go, and moves nothing" {
