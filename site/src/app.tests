@@ -89,6 +89,23 @@ test "a double click that takes 400 ms is one transfer too" {
   expect score(tab) == ["1", "3"]
 }
 
+test "at any speed, on any parcel or button, a double click counts once and the next click counts" {
+  tab = open_tab("/?house=5")
+  tab.click("Turn sound off")
+  tab.set_frame_rate(4)
+
+  // The cheese and the fish share a window, so the second half can land on the other one.
+  targets = [".parcel.cheese", ".parcel.fish", "li:nth-child(1) button", "li:nth-child(2) button"]
+  (first, second) = (css(targets[each(0..4)]), css(targets[each(0..4)]))
+  tab.click(first)
+  wait(each(0ms, 360ms, 500ms, 900ms))
+  finish_double_click(tab, second)
+  expect score(tab)[0] == "1"
+  wait(3s)
+  tab.click(first)
+  expect score(tab)[0] == "2"
+}
+
 test "pointing at a parcel shows where the baskets would go, and moves nothing" {
   tab = open_tab("/?house=2")
   tab.hover(css(".parcel.brick"))
