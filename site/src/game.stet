@@ -80,9 +80,14 @@ pub fn transfer(at: Int) {
   sounds.play(if @building.parcels[at].is_delivered() { :delivery } else { :lift })
 }
 
-// Enter and Space click a button too, with a count of 0, and every one of those is meant.
 pub fn click_parcel(at: Int, click_count: Int) {
-  if click_count == 0 { transfer(at) } else { transfer_by_pointer(at) }
+  match click_count {
+    // Enter and Space click a button too, and every one of those is meant.
+    0 => transfer(at)
+    // The second half of a double click would take the parcel straight out again.
+    2 => {}
+    else => transfer_by_pointer(at)
+  }
 }
 
 action transfer_by_pointer(at: Int) {
@@ -90,7 +95,7 @@ action transfer_by_pointer(at: Int) {
 
   transfer(at)
 
-  // The second half of a double click would take the parcel straight out again.
+  // A browser may count each tap of a double tap as a first click.
   await sleep(350ms)
 }
 
