@@ -38,6 +38,7 @@ pub fn Building.new(
   claim result.parcels == old parcels and result.friction == friction
   claim rope.only_floors_differ(old baskets, result.baskets)
   claim rope.hanging_rope(result.baskets) == rope.hanging_rope(old baskets)
+  claim rope.is_moved_by_weight(old baskets, result.baskets, friction)
 
   _ = rope.settle(edit baskets, friction)
   empty_pounds = baskets.map(basket => basket.pounds)

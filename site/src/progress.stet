@@ -36,6 +36,9 @@ pub fn Progress.record(edit self, number: Number, turn: Turn) {
   claim every other: Int { other == number or @visit(other) == old @visit(other) }
   claim identical(self, Progress { ..old self, visits: @visits })
 
+  // A tab tells its own saves from another's by this.
+  claim @visit(number).route == turn.unfinished_route()
+
   // An unfinished game is kept, and earns no score.
   claim if not turn.building.is_solved() {
     @visit(number).route == turn.route and @visit(number).best == old @visit(number).best

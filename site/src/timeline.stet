@@ -18,6 +18,7 @@ pub type Timeline { pub readonly start: Building, turns: List<Turn>, now: Size }
 pub fn Timeline.resume(start: Building, route: [Int]) -> Timeline {
   claim result.start == start and not result.can_redo()
   claim result.turn().route.is_prefix_of(route) and result.now == result.turn().route.size
+  claim start.is_solved() or not result.turn().building.is_solved()
 
   // It leaves out the rest of the route only if the next transfer is refused, or the game would be
   // over.
