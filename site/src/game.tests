@@ -89,6 +89,15 @@ test "one bad saved entry doesn't take the good ones with it, then or at the nex
   expect score(tab) == ["0", "2", "2"]
 }
 
+test "saved text that can't be read at all is set aside, and isn't written over" {
+  text = each(`{"visits":[[1,{"best":2}]`, `{"visits":[[1,{"best":2}]],"visits":[]}`)
+  tab = open_tab("/")
+  tab.store(:local, "progress", text)
+  tab.reload()
+  tab.click("Turn sound off")
+  expect score(tab) == ["0", "2"] and tab.stored(:local, "progress.unread") == text
+}
+
 test "the sound stays off once it has been turned off" {
   tab = open_tab("/")
   tab.click("Turn sound off")

@@ -1,4 +1,4 @@
-import test_tabs { css, open_tab, wait }
+import test_tabs { css, open_blank_tab, open_tab, wait }
 import ./reading { play, score }
 
 with test_tabs
@@ -54,4 +54,15 @@ test "today's house is a different one tomorrow" {
   tab.click("Houses")
   tab.click("Today's house")
   expect tab.address() != today and score(tab)[0] == "0"
+}
+
+test "today's house goes by the player's own date" {
+  // It's 09:00 UTC on March 1, 2027, which is still February 28 in Honolulu.
+  (zone, number) = each(("Asia/Tokyo", 20_878), ("Pacific/Honolulu", 20_877))
+  tab = open_blank_tab()
+  tab.set_time_zone(zone)
+  tab.visit("/")
+  tab.click("Houses")
+  tab.click("Today's house")
+  expect tab.address() == "/?house={number}"
 }
