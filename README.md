@@ -21,16 +21,21 @@ minutes on four cores, so the gate only checks a sample.
 
 Click a glowing parcel, or its button, to move it between a basket and the window on that basket's
 left. Point at it first to see where the baskets would go. The keys 1 to 6 move parcels too, and `?`
-lists the other keys. A double click is one transfer, and so is a key that's held down, but every
-separate press of a key counts.
+lists the other keys. A double click is one transfer, at whatever speed your system allows for one.
+So is a key that's held down, but every separate press of a key counts.
 
 Nothing rises unless something heavier sinks, so you can reach a dead end. The page says when you
 have, unless you turn that off. Undo and hints cost nothing. Par is the fewest transfers possible
-and earns three stars, and up to half as many again, rounded up, earns two. Your browser keeps your
-best scores and unfinished games, and an address such as `?house=7` opens the same house for anyone.
-Two tabs at one house play the same game, and Undo in either brings back what that tab showed before.
-If a saved score, game or setting can't be read, only that one is lost. If what's saved isn't JSON
-at all, the page starts afresh.
+and earns three stars, and up to half as many again, rounded up, earns two. An address such as
+`?house=7` opens the same house for anyone.
+
+Your browser keeps your best score and one unfinished game for each house. It doesn't keep what Redo
+would bring back, or a game that you restarted, so those go when you reload or leave the house. Two
+tabs at one house play the same game, and Undo in either leads back to what that tab showed before.
+
+If a saved score, game or setting can't be read, only that one is lost. But a name that's written
+twice spoils the JSON object that it's in. If that's the outermost one, or what's saved isn't JSON
+at all, the page starts afresh, and sets the text aside under the key `progress.unread`.
 
 ## The rules
 
@@ -76,8 +81,8 @@ or never ends, and only settling is proved to end.
   as many transfers as it's asked to.
 - An unfinished game that's resumed from its list of transfers is just as it was left. A list that
   was tampered with is replayed until a transfer is refused or would win.
-- Catching up with a game from another tab leads where resuming it would, and leaves all that was
-  played here for Undo.
+- Catching up with a game from another tab leads where resuming it would, and leaves this tab's
+  turn and those before it for Undo.
 
 **Par, hints and dead ends** (search.stet, advice.stet, far_houses.stet, house.stet)
 
@@ -111,7 +116,8 @@ shows and saves what they return, is only tested.
   makes every one.
 - That a house suits the picture, for the numbers up to 100 and a sample of the rest.
 - Keeping scores and games in the browser, and rescuing the good entries from beside a bad one.
-- That two tabs at one house keep up with each other.
+- That two tabs at one house keep up with each other, and that nothing but playing changes a game
+  or its history.
 - The buttons and keys, including Back up after Restart, Redo and a reload, and the guard against a
   double click.
 - Everything that's drawn or said. Page tests read back the baskets, stops, parcels, weights, scores
