@@ -80,3 +80,10 @@ test "Undo goes on for as long as its key is held" {
   tab.key_up("z")
   expect score(tab) == ["1", "3"]
 }
+
+test "`?` lists the keys on a laptop that's zoomed to 200%" {
+  tab = open_tab("/")
+  tab.resize(640, 400)
+  tab.press("?")
+  expect tab.is_visible("Move the bread")
+}
