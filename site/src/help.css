@@ -5,3 +5,8 @@ h3 { margin: 0 0 0.4rem; font-size: 1rem }
 ol { display: grid; gap: 0.45rem; padding-left: 1.3rem }
 li { margin: 0 }
 .help :global(.shortcuts) { display: block; columns: 2; column-gap: 2.5rem }
+
+/* A phone has no keys, but a narrow window may just be zoomed in. */
+@media (hover: none) and (max-width: 40rem) {
+  .keys { display: none }
+}

@@ -35,7 +35,7 @@ pub view Help(on.close, children: view()) {
       "Point at a parcel to see where the baskets would go. Par is the fewest transfers possible, and "
       "earns three stars. Up to half as many again, rounded up, earns two."
     </p>
-    <div class="wide-only">
+    <div class="keys">
       <h3>"Keys"</h3>
       children()
     </div>
