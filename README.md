@@ -48,11 +48,25 @@ at all, the page starts afresh, and sets the text aside under the key `progress.
 The brief leaves some things open, and they're settled like this.
 
 - Each basket has its own two stops, its own weight when it's empty, and its own column of windows.
-  A parcel stays in its column.
+  In the street, a parcel stays in its column.
 - Of two baskets that weigh the same, the left one goes first.
 - A house is solved when every wanted parcel is at its window at the same time. One that has been
   delivered can be borrowed back as a weight. The books, geranium, brick and flatiron are only
   weights, and can end anywhere.
+
+The Lane's eight houses add shared windows. The street has none.
+
+- A window belongs to the basket on its right, so Green 3 is the third-floor window between Yellow
+  and Green. If it's shared, the basket on its left reaches it too.
+- Either basket, when it's level, can load from a shared window or unload onto it. That's one
+  transfer, and the rope settles as always. A parcel weighs on whichever basket holds it.
+- Every parcel is always in exactly one place. It changes columns only by way of a shared window
+  that's level with the basket that it enters or leaves.
+- Windows and baskets hold any number of parcels.
+- A neighbor waits at one particular window. The right floor in another column doesn't count.
+- When a parcel has two possible transfers, the player chooses. Par, stars, hints, dead ends and
+  Back up count both.
+- The Lane has its own scores and games, and playing there never alters the street's.
 
 ## What's proved
 
