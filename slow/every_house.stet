@@ -21,7 +21,7 @@ fn plan(number: Number) -> Text {
   for parcel in house.start.parcels {
     :window(floor) = parcel.place else panic("a parcel starts at a window")
     text.add(", {parcel.item.name} {parcel.item.pounds} {parcel.bay} {floor}")
-    if parcel.home is some(home) { text.add(" {home}") }
+    if parcel.home is some(home) { text.add(" {home.floor}") }
   }
 
   text

@@ -145,7 +145,9 @@ pub spec fn Building.played(self, route: [Int]) -> Building? {
 
 pub fn Building.is_solved(self) -> Bool {
   claim result == every parcel in @parcels {
-    if parcel.home is some(floor) { parcel.place == :window(floor) }
+    if parcel.home is some(home) {
+      parcel.bay == home.bay and parcel.place == :window(home.floor)
+    }
   }
 
   @parcels.all(parcel => parcel.home is none or parcel.is_delivered())

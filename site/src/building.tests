@@ -10,7 +10,7 @@ fn two_baskets() -> Building {
       Basket { pounds: 2, floor: 1, lowest: 1, highest: 5 },
     ],
     [
-      Parcel { item: :bread, bay: 0, place: :window(4), home: 1 },
+      Parcel { item: :bread, bay: 0, place: :window(4), home: parcel.Sill { bay: 0, floor: 1 } },
       Parcel { item: :brick, bay: 1, place: :window(4) },
     ],
     1,
@@ -36,6 +36,12 @@ test "a parcel is delivered only once it's out of the basket" {
   expect not building.is_solved()
   expect building.transfer(bread) == []
   expect building.is_solved()
+}
+
+test "the right floor in another column isn't a delivery" {
+  home = parcel.Sill { bay: each(0, 1), floor: 4 }
+  loaf = Parcel { item: :bread, bay: 0, place: :window(4), home }
+  expect Building(two_baskets().baskets, [loaf], 1).is_solved() == (home.bay == 0)
 }
 
 test "a parcel is left where its basket was, though the basket then leaves" {

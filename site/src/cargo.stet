@@ -2,7 +2,7 @@
 import math { pi }
 import ./item_art { ItemArt }
 import ./layout
-import ./parcel { Parcel }
+import ./parcel { Parcel, Sill }
 import ./pose { Spot }
 
 // A parcel crosses from the sill to the basket in a small hop.
@@ -46,14 +46,14 @@ table Look | skin: Literal | hair: Literal | shirt: Literal {
 }
 
 // The neighbor stands to one side of the window, and leaves the other for the parcel.
-pub view Neighbor(parcels: [Parcel], at: Int, floor: Int, variety: Int, is_happy: Bool) {
+pub view Neighbor(parcels: [Parcel], at: Int, home: Sill, variety: Int, is_happy: Bool) {
   live side = layout.side(parcels, at)
   live item = parcels[at].item
 
   <g
     class="neighbor wants-{@item.name}"
     class.happy={is_happy}
-    transform="translate({layout.window_x(parcels[at].bay)} {layout.sill_y(F64(floor))})"
+    transform="translate({layout.window_x(home.bay)} {layout.sill_y(F64(home.floor))})"
   >
     <rect class="lamplight" x="-37" y="-71" width="74" height="71" rx="2"/>
     <g transform="translate({-18.0 * @side} 0)">

@@ -4,7 +4,7 @@
 import random { Rng }
 import ./building { Building }
 import ./house { Color, House, Number }
-import ./parcel { Item, Parcel, Place }
+import ./parcel { Item, Parcel, Place, Sill }
 import ./rope { Basket }
 import ./search
 
@@ -29,7 +29,8 @@ pub fn make(number: Number) -> House {
     goal = hardest_goal(draft.built()) else continue
     if goal.par < least_par { continue }
     for at, place in goal.places {
-      if place is :window(floor) { draft.parcels[at].home = floor }
+      edit parcel = draft.parcels[at]
+      if place is :window(floor) { parcel.home = Sill { bay: parcel.bay, floor } }
     }
 
     // Par comes from the finished house, and not from the draft, so that the search's proof covers

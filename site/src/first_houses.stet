@@ -1,7 +1,7 @@
 // The twelve houses that begin the street, from the easiest to the hardest.
 import ./building { Building }
 import ./house { House }
-import ./parcel { Item, Parcel }
+import ./parcel { Item, Parcel, Sill }
 import ./rope { Basket, Floor }
 
 fn basket(pounds: Size, floor: Floor, stops: (Floor, Floor)) -> Basket {
@@ -9,7 +9,7 @@ fn basket(pounds: Size, floor: Floor, stops: (Floor, Floor)) -> Basket {
 }
 
 fn errand(item: Item, bay: Size, from: Floor, to: Floor) -> Parcel {
-  Parcel { item, bay, place: :window(from), home: to }
+  Parcel { item, bay, place: :window(from), home: Sill { bay, floor: to } }
 }
 
 fn spare(item: Item, bay: Size, floor: Floor) -> Parcel {

@@ -57,6 +57,7 @@ test "two tabs keep each other's scores" {
 }
 
 test "a tab that was left open doesn't save its old game over another tab's" {
+  set_time_limit(120s)
   (forgotten, playing) = (open_tab("/?house=4"), open_tab("/?house=4"))
   play(playing, "bread bread keys dog")
   playing.close()

@@ -17,7 +17,7 @@ pub fn state_of(building: Building) -> State {
 
 pub fn is_won(start: Building, state: State) -> Bool {
   for at, parcel in start.parcels {
-    if parcel.home is some(floor) and state.places[at] != Int(floor) { return false }
+    if parcel.home is some(home) and state.places[at] != Int(home.floor) { return false }
   }
 
   true

@@ -17,12 +17,16 @@ pub table Item | pounds: Size {
 
 pub type Place = basket | window(Floor)
 
-// A bay is one basket and the column of windows beside it, and a parcel never leaves its bay.
-// `home` is the floor that's waiting for it. A parcel with no home is only there as a weight.
-pub data Parcel { item: Item, bay: Size, place: Place, home: Floor? = none }
+// One particular window. A bay is one basket and the column of windows on its left.
+pub data Sill { bay: Size, floor: Floor }
+
+// `home` is the window that's waiting for it. A parcel with no home is only there as a weight.
+pub data Parcel { item: Item, bay: Size, place: Place, home: Sill? = none }
+
+pub fn Parcel.is_at(self, sill: Sill) -> Bool { @bay == sill.bay and @place == :window(sill.floor) }
 
 // Whether it's at the window that's waiting for it. Hanging outside in the basket doesn't count.
-pub fn Parcel.is_delivered(self) -> Bool { @home is some(floor) and @place == :window(floor) }
+pub fn Parcel.is_delivered(self) -> Bool { @home is some(sill) and @is_at(sill) }
 
 // The item's name at the start of a sentence.
 pub fn Item.title(self) -> Text { @name[..1].upper_ascii() + @name[1..] }

@@ -39,11 +39,11 @@ pub view Scene() {
 
 view Neighbors() {
   for at, parcel in game.building.parcels key at {
-    floor = parcel.home else continue
+    home = parcel.home else continue
     <Neighbor
       parcels={game.building.parcels}
       at={at}
-      floor={floor}
+      home={home}
       variety={game.house.number + at}
       is_happy={parcel.is_delivered()}
     />

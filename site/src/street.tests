@@ -14,8 +14,8 @@ fn expect_playable(house: House) {
     expect parcels.count(other => other.bay == parcel.bay) <= 2
     expect not parcel.is_delivered()
     expect parcel.place is :window(floor) and floor <= house.top_floor()
-    if parcel.home is not none {
-      expect parcels.count(other => other.bay == parcel.bay and other.home == parcel.home) == 1
+    if parcel.home is some(home) {
+      expect home.bay == parcel.bay and parcels.count(other => other.home == home) == 1
     }
   }
 
@@ -46,7 +46,7 @@ fn plan(number: Number) -> List<Text> {
 
   parcels = house.start.parcels.map(parcel => {
     :window(floor) = parcel.place else panic("a parcel starts at a window")
-    home = if parcel.home is some(wanted) { " to {wanted}" } else { "" }
+    home = if parcel.home is some(wanted) { " to {wanted.floor}" } else { "" }
     "{parcel.item.pounds} lb {parcel.item.name} in bay {parcel.bay} from {floor}{home}"
   })
 

@@ -61,7 +61,8 @@ pub fn whereabouts(parcel: Parcel) -> Text {
     :window(floor) => "On floor {floor}"
   }
 
-  if parcel.home is some(floor) { "{now}, wanted on floor {floor}" } else { "{now}, just a weight" }
+  home = parcel.home else return "{now}, just a weight"
+  "{now}, wanted on floor {home.floor}"
 }
 
 pub fn verb(parcel: Parcel) -> Str {
