@@ -1,11 +1,12 @@
 // What to tell a player who's stuck. The rope only ever spends height, so a game can reach a dead
 // end.
 import ./building { Building }
+import ./move { Move }
 import ./search { can_be_won, is_fewest, wins }
 import ./timeline { Timeline }
 
 // `left` counts the transfers to a win, including this one.
-pub type Advice = transfer(at: Int, left: Int) | back_up(transfers: Int)
+pub type Advice = transfer(move: Move, left: Int) | back_up(transfers: Int)
 
 // There's no advice for a game that has been won.
 pub fn advise(timeline: Timeline) -> Advice? {
@@ -16,9 +17,9 @@ pub fn advise(timeline: Timeline) -> Advice? {
   claim (result is some(:back_up(_))) == not can_be_won(now.building)
 
   // A hint is allowed by the rules, and is the first transfer of a shortest win.
-  claim if result is some(:transfer(at, left)) {
+  claim if result is some(:transfer(move, left)) {
     is_fewest(now.building, left)
-      and now.building.after(at) is some(next)
+      and now.building.after(move) is some(next)
       and is_fewest(next.building, left - 1)
   }
 
@@ -31,9 +32,9 @@ pub fn advise(timeline: Timeline) -> Advice? {
 
   prove wins(now.building, []) == now.building.is_solved()
   if search.shortest_route(timeline.turn().building) is some(route) {
-    at = try route.first()
+    move = try route.first()
     proof goes_on(now.building, route)
-    return :transfer(at, route.size)
+    return :transfer(move, route.size)
   }
 
   for count in 1..=timeline.turn().route.size {
@@ -51,23 +52,23 @@ pub fn advise(timeline: Timeline) -> Advice? {
 }
 
 // The rest of a shortest win is a shortest win from where its first transfer leads.
-proof fn goes_on(start: Building, route: List<Int>) {
+proof fn goes_on(start: Building, route: List<Move>) {
   require route.size > 0 and wins(start, route) and is_fewest(start, route.size)
   claim start.after(route[0]) is some(next) and is_fewest(next.building, route.size - 1)
 
   starts_with(start, route[0], route[1..])
 
   // A shorter win from there would make a shorter one from here.
-  prove every rest: List<Int> {
+  prove every rest: List<Move> {
     if start.after(route[0]) is some(next) {
       wins(start, [route[0]] + rest) == wins(next.building, rest)
     }
   }
 }
 
-proof fn starts_with(start: Building, at: Int, rest: [Int]) {
-  claim start.played([at] + rest)
-    == if start.after(at) is some(next) { next.building.played(rest) } else { none }
+proof fn starts_with(start: Building, move: Move, rest: [Move]) {
+  claim start.played([move] + rest)
+    == if start.after(move) is some(next) { next.building.played(rest) } else { none }
 
-  if rest.size > 0 { starts_with(start, at, rest[..rest.size - 1]) }
+  if rest.size > 0 { starts_with(start, move, rest[..rest.size - 1]) }
 }

@@ -5,8 +5,9 @@ import ./street
 
 fn expect_advice_to_win(start: Building, choices: [u8]) {
   var timeline = Timeline.resume(start, [])
+  moves = model.any_moves(start)
   for choice in choices {
-    _ = timeline.transfer(Int(choice) % start.parcels.size)
+    _ = timeline.transfer(moves[Int(choice) % moves.size])
     if timeline.turn().building.is_solved() {
       _ = timeline.undo()
       break
@@ -21,9 +22,9 @@ fn expect_advice_to_win(start: Building, choices: [u8]) {
 
   some(:transfer(_, promised)) = advise(timeline) else panic("it's still at a dead end")
   for left in reverse 1..=promised {
-    some(:transfer(at, count)) = advise(timeline) else panic("the advice led to a dead end")
+    some(:transfer(move, count)) = advise(timeline) else panic("the advice led to a dead end")
     expect count == left
-    if not timeline.transfer(at) { panic("the advice broke the rules") }
+    if not timeline.transfer(move) { panic("the advice broke the rules") }
   }
 
   expect timeline.turn().building.is_solved() and advise(timeline) is none
@@ -45,13 +46,15 @@ test "the advice at every position is the plain model's" {
     expect timeline.turn().route == route
 
     var passed: List<model.State> = [model.state_of(start)]
-    for at in route {
-      passed.push(model.moved(start, passed[passed.size - 1], at) else panic("a route was refused"))
+    for move in route {
+      passed.push(
+        model.moved(start, passed[passed.size - 1], move) else panic("a route was refused")
+      )
     }
 
     match advise(timeline) else panic("a game that isn't won has advice") {
-      :transfer(at, left) => {
-        next = model.moved(start, state, at) else panic("the advice broke the rules")
+      :transfer(move, left) => {
+        next = model.moved(start, state, move) else panic("the advice broke the rules")
         expect distances.get(state) == left and distances.get(next) == left - 1
       }
       :back_up(count) => {

@@ -6,10 +6,10 @@ import ./saved
 import ./words
 
 // What the transfer that's aimed at would lead to.
-pub live foreseen: Building? = if game.aimed is some(at)
+pub live foreseen: Building? = if game.aimed is some(move)
     and not game.is_moving
     and not game.is_won {
-  game.turn.after(at)?.building
+  game.turn.after(move)?.building
 } else {
   none
 }
@@ -21,8 +21,8 @@ live advice: Advice? = if game.question == :hint or saved.progress.warns_of_dead
   none
 }
 
-pub live hinted: Int? = if game.question == :hint and @advice is some(:transfer(at, _)) {
-  at
+pub live hinted: Int? = if game.question == :hint and @advice is some(:transfer(move, _)) {
+  move.at
 } else {
   none
 }
@@ -35,7 +35,7 @@ pub live steps_back: Int? = if not game.is_moving and @advice is some(:back_up(c
 
 pub live news: List<Text> = match (game.question, @advice) {
   (some(:refused(at)), _) => [words.why_refused(game.building, at)]
-  (some(:hint), some(:transfer(at, left))) => words.hint(game.building.parcels[at], left)
+  (some(:hint), some(:transfer(move, left))) => words.hint(game.building.parcels[move.at], left)
   else => words.report(game.turn)
 }
 

@@ -1,6 +1,7 @@
 // The game that's being played, and the things that a player can do to it.
 import router
 import ./house { Number }
+import ./move { Move }
 import ./playback { Playback }
 import ./saved
 import ./sounds
@@ -8,7 +9,7 @@ import ./street
 import ./timeline { Timeline }
 
 pub var house = street.house_at(number_in_address() else saved.progress.last_house)
-live saved_route = saved.progress.visit(@house.number).route
+live saved_route = saved.progress.visit(@house.number).moves()
 pub var timeline = Timeline.resume(@house.start, @saved_route)
 var motion = Playback(@timeline.turn().building)
 
@@ -16,8 +17,8 @@ var motion = Playback(@timeline.turn().building)
 pub type Question = hint | refused(at: Int)
 pub var question: Question? = none
 
-// The parcel that the pointer or the keyboard's focus is on.
-pub var aimed: Int? = none
+// The transfer that the pointer or the keyboard's focus is on.
+pub var aimed: Move? = none
 
 pub live turn = @timeline.turn()
 pub live building = @turn.building
@@ -69,7 +70,7 @@ task follow_other_tabs {
 pub fn transfer(at: Int) {
   if @building.is_solved() { return }
   before = copy @building
-  if not @timeline.transfer(at) {
+  if not (@building.moves_of(at) is [move] and @timeline.transfer(move)) {
     @question = :refused(at)
     sounds.play(:refusal)
     return
@@ -116,7 +117,7 @@ pub fn back_up(count: Int) {
   show_jump()
 }
 
-pub fn aim(at: Int?) { @aimed = at }
+pub fn aim(move: Move?) { @aimed = move }
 
 pub fn ask_for_hint() { @question = :hint }
 

@@ -1,9 +1,11 @@
 // A slow, plain model of the whole game, written from the README's rules. It reads a building's
 // fields, and calls none of the game's code.
 import ./building { Building }
+import ./move { Move }
 
-// A parcel's place is the floor of its window, or none while it's in its basket.
-pub data State { floors: List<Int>, places: List<Int?> }
+// A parcel's place is the floor of its window, or none while it's in a basket. Its column is that
+// window's, or that basket's.
+pub data State { floors: List<Int>, places: List<Int?>, columns: List<Int> }
 
 pub fn state_of(building: Building) -> State {
   State {
@@ -12,29 +14,49 @@ pub fn state_of(building: Building) -> State {
       :basket => none
       :window(floor) => some(Int(floor))
     }),
+    columns: building.parcels.map(parcel => Int(parcel.bay)),
   }
+}
+
+// Every move that could be asked for, whether or not it's allowed.
+pub fn any_moves(start: Building) -> List<Move> {
+  List.filled_by(2 * start.parcels.size, i => Move { at: i / 2, crosses: i % 2 == 1 })
 }
 
 pub fn is_won(start: Building, state: State) -> Bool {
   for at, parcel in start.parcels {
-    if parcel.home is some(home) and state.places[at] != Int(home.floor) { return false }
+    home = parcel.home else continue
+    if state.places[at] != Int(home.floor) or state.columns[at] != home.bay { return false }
   }
 
   true
 }
 
+// Whether a basket serves the window in this column, on the floor where that basket is.
+fn reaches(start: Building, state: State, basket: Int, column: Int) -> Bool {
+  if basket == column { return true }
+  basket + 1 == column
+    and start.shared.any(sill => sill.bay == column and sill.floor == state.floors[basket])
+}
+
 // `start` is the house before any transfer, so its baskets are empty.
-pub fn moved(start: Building, take state: State, at: Int) -> State? {
-  level = state.floors[start.parcels[at].bay]
-  match state.places[at] {
-    none => state.places[at] = level
-    some(floor) if floor == level => state.places[at] = none
-    else => return none
+pub fn moved(start: Building, take state: State, move: Move) -> State? {
+  from = state.columns[move.at]
+  if state.places[move.at] is some(floor) {
+    basket = if move.crosses { from - 1 } else { from }
+    if state.floors.get(basket) != floor or not reaches(start, state, basket, from) { return none }
+    state.places[move.at] = none
+    state.columns[move.at] = basket
+  } else {
+    column = if move.crosses { from + 1 } else { from }
+    if not reaches(start, state, from, column) { return none }
+    state.places[move.at] = state.floors[from]
+    state.columns[move.at] = column
   }
 
   var pounds = start.baskets.map(basket => Int(basket.pounds))
   for i, parcel in start.parcels {
-    if state.places[i] is none { pounds[parcel.bay] += parcel.item.pounds }
+    if state.places[i] is none { pounds[state.columns[i]] += parcel.item.pounds }
   }
 
   // The pair that differs most moves by one floor, until friction holds every pair.
@@ -58,13 +80,13 @@ pub fn moved(start: Building, take state: State, at: Int) -> State? {
 
 // Every state that can be reached, with some route to it. The page ends a game at a win, but the
 // search can go on. With `ends_at_wins`, the wins and what lies beyond them are left out.
-pub fn routes(start: Building, ends_at_wins: Bool = false) -> Map<State, List<Int>> {
-  var found = Map<State, List<Int>>(), to_try: List<(State, List<Int>)> = [(state_of(start), [])]
+pub fn routes(start: Building, ends_at_wins: Bool = false) -> Map<State, List<Move>> {
+  var found = Map<State, List<Move>>(), to_try: List<(State, List<Move>)> = [(state_of(start), [])]
   while to_try.pop() is some((state, route)) {
     if found.has(state) or (ends_at_wins and is_won(start, state)) { continue }
     found[state] = route
-    for at in 0..start.parcels.size {
-      if moved(start, state, at) is some(next) { to_try.push((next, route + [at])) }
+    for move in any_moves(start) {
+      if moved(start, state, move) is some(next) { to_try.push((next, route + [move])) }
     }
   }
 
@@ -76,8 +98,8 @@ pub fn distances(start: Building) -> Map<State, Int> {
   var known = Map<State, Int>(), unknown = routes(start).keys(), distance = 0
   loop {
     found = unknown.filter(
-      state => is_won(start, state) or any at in 0..start.parcels.size {
-        moved(start, state, at) is some(next) and known.has(next)
+      state => is_won(start, state) or any move in any_moves(start) {
+        moved(start, state, move) is some(next) and known.has(next)
       }
     )
 

@@ -90,7 +90,7 @@ view Victory() {
 
 // A parcel that's out of reach can still be pressed, and the answer says why it won't move.
 view ParcelRow(at: Int, parcel: Parcel) {
-  live is_ready = game.building.can_transfer(at)
+  live is_ready = not game.building.moves_of(at).is_empty()
 
   <li class="tint-{Color.all[parcel.bay].name}" class.delivered={parcel.is_delivered()}>
     <span class="tile"><ItemIcon item={parcel.item}/></span>
@@ -106,9 +106,9 @@ view ParcelRow(at: Int, parcel: Parcel) {
       on.click={game.click_parcel(at, event.click_count)}
       // Enter clicks again and again while it's held down.
       on.keydown.enter={if event.repeat { event.prevent_default() }}
-      on.pointermove={game.aim(at)}
+      on.pointermove={game.aim(game.building.moves_of(at).first())}
       on.pointerleave={game.aim(none)}
-      on.focus={game.aim(at)}
+      on.focus={game.aim(game.building.moves_of(at).first())}
       on.blur={game.aim(none)}
     >
       {words.verb(parcel)}

@@ -1,4 +1,5 @@
 import ./first_houses { houses }
+import ./move { Move }
 
 type Step = transfer(u8) | rewind | frames(u8)
 
@@ -26,7 +27,10 @@ test "however it's interrupted, the picture keeps the rope's length and then cat
     match step {
       :transfer(choice) => {
         before = copy building
-        pulls = building.transfer(Int(choice) % start.parcels.size) catch _ { continue }
+        pulls = building.transfer(Move { at: Int(choice) % start.parcels.size }) catch _ {
+          continue
+        }
+
         playback.add_transfer(before, building, pulls)
       }
       :rewind => {
@@ -46,7 +50,7 @@ test "however it's interrupted, the picture keeps the rope's length and then cat
 
 test "the baskets wait for the hop, and then move a pair at a time" {
   var building = copy houses[0].start, playback = Playback(building)
-  pulls = building.transfer(0)
+  pulls = building.transfer(Move { at: 0 })
   playback.add_transfer(houses[0].start, building, pulls)
   expect playback.advance(1000.0) == some(:hop)
   expect playback.pose().floors == [4.0, 3.0, 5.0, 3.0, 2.0]

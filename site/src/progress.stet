@@ -1,12 +1,15 @@
 // What's kept between visits.
 import json { Json, RawJson }
 import ./house { Number }
+import ./move { Move }
 import ./turn { Turn }
 
 // `best` is the fewest transfers that a win has taken, and `route` is a game that was left
-// unfinished.
+// unfinished, as the codes of its moves.
 pub data Visit { best: Size? = none, route: List<Int> = [] }
 Visit is Json
+
+pub fn Visit.moves(self) -> List<Move> { @route.map(Move.from_code) }
 
 pub data Progress {
   visits: Map<Int, Visit> = Map(),
@@ -37,11 +40,11 @@ pub fn Progress.record(edit self, number: Number, turn: Turn) {
   claim identical(self, Progress { ..old self, visits: @visits })
 
   // A tab tells its own saves from another's by this.
-  claim @visit(number).route == turn.unfinished_route()
+  claim @visit(number).moves() == turn.unfinished_route()
 
   // An unfinished game is kept, and earns no score.
   claim if not turn.building.is_solved() {
-    @visit(number).route == turn.route and @visit(number).best == old @visit(number).best
+    @visit(number).moves() == turn.route and @visit(number).best == old @visit(number).best
   }
 
   // A win's transfers become the best score, unless that was fewer, and no game is left to resume.
@@ -59,7 +62,7 @@ pub fn Progress.record(edit self, number: Number, turn: Turn) {
   @visits[number] = if turn.building.is_solved() {
     Visit { best: min(turn.route.size, best else turn.route.size) }
   } else {
-    Visit { best, route: turn.route }
+    Visit { best, route: turn.route.map(move => move.code()) }
   }
 }
 

@@ -56,13 +56,13 @@ view Parcels() {
       parcels={game.building.parcels}
       at={at}
       spot={spot}
-      is_ready={game.building.can_transfer(at) and not game.building.is_solved()}
+      is_ready={not game.building.moves_of(at).is_empty() and not game.building.is_solved()}
       is_hinted={coach.hinted == at}
       on.click={game.click_parcel(at, event.click_count)}
       on.pointerleave={game.aim(none)}
       // With these two, a parcel keeps the pointer, so dragging it to its basket ends in a click.
       on.pointerdown={}
-      on.pointermove={game.aim(at)}
+      on.pointermove={game.aim(game.building.moves_of(at).first())}
     />
   }
 }

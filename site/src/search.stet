@@ -1,26 +1,27 @@
 // A breadth-first search of the positions that transfers can lead to.
 import ./building { Building }
+import ./move { Move }
 
-// `route` is a shortest list of parcels to transfer, from the start of the search to `building`.
-pub data Position { building: Building, route: List<Int> }
+// `route` is a shortest list of transfers, from the start of the search to `building`.
+pub data Position { building: Building, route: List<Move> }
 
 // The rules allow each of these transfers in turn, and then everything has been delivered.
-pub spec fn wins(start: Building, route: [Int]) -> Bool {
+pub spec fn wins(start: Building, route: [Move]) -> Bool {
   start.played(route) is some(end) and end.is_solved()
 }
 
 pub spec fn can_be_won(start: Building) -> Bool {
-  any route: List<Int> { wins(start, route) }
+  any route: List<Move> { wins(start, route) }
 }
 
 // Some route of this many transfers wins, and no shorter one does.
 pub spec fn is_fewest(start: Building, transfers: Int) -> Bool {
-  (any route: List<Int> { wins(start, route) and route.size == transfers })
-    and every route: List<Int> { not wins(start, route) or route.size >= transfers }
+  (any route: List<Move> { wins(start, route) and route.size == transfers })
+    and every route: List<Move> { not wins(start, route) or route.size >= transfers }
 }
 
 // The fewest transfers that deliver everything from here, or none if it can no longer be done.
-pub fn shortest_route(start: Building) -> List<Int>? {
+pub fn shortest_route(start: Building) -> List<Move>? {
   claim (result is not none) == can_be_won(start)
   claim if result is some(route) { wins(start, route) and is_fewest(start, route.size) }
 
@@ -42,7 +43,7 @@ pub fn explore(
   // It misses nothing that's nearer than the last, and nothing at all unless it was cut short.
   spec last = result[result.size - 1]
   spec is_cut_short = is_goal(last.building) or most == result.size
-  claim every route: List<Int> {
+  claim every route: List<Move> {
     if route.size < last.route.size or not is_cut_short { covers(result, start, route) }
   }
 
@@ -52,17 +53,18 @@ pub fn explore(
 
   var visited = 0
   while visited < found.size {
-    for at in 0..start.parcels.size {
+    moves = found[visited].building.moves()
+    for tried, move in moves {
       invariant is_searched(start, found, visited) and is_queue(start, found, seen, visited)
-      invariant every earlier in 0..at { is_tried(found, found[visited], earlier) }
+      invariant every earlier in 0..tried { is_tried(found, found[visited], moves[earlier]) }
 
-      next = step(found[visited], at) else continue
+      next = step(found[visited], move) else panic("a move that was listed was refused")
       if seen.has(next.building) { continue }
       seen.add(next.building)
       is_last = is_goal(next.building) or most == found.size + 1
 
       // The search may stop here, and every shorter route has been covered by now.
-      prove every route: List<Int> {
+      prove every route: List<Move> {
         if route.size < next.route.size { covers(found, start, route) }
       } by {
         misses_nothing(start, found, visited, route)
@@ -76,16 +78,16 @@ pub fn explore(
   }
 
   // No position is left to visit, so a route of any length is covered.
-  prove every route: List<Int> { covers(found, start, route) } by {
+  prove every route: List<Move> { covers(found, start, route) } by {
     misses_nothing(start, found, visited, route)
   }
 
   found
 }
 
-fn step(from: Position, at: Int) -> Position? {
-  next = try from.building.after(at)
-  Position { building: next.building, route: from.route + [at] }
+fn step(from: Position, move: Move) -> Position? {
+  next = try from.building.after(move)
+  Position { building: next.building, route: from.route + [move] }
 }
 
 // The rest of this file is for the proof of `explore`.
@@ -106,19 +108,19 @@ spec fn lists(found: [Position], building: Building, transfers: Int) -> Bool {
 }
 
 // If the rules allow this route, the list has where it leads, by one that's no longer.
-spec fn covers(found: [Position], start: Building, route: [Int]) -> Bool {
+spec fn covers(found: [Position], start: Building, route: [Move]) -> Bool {
   if start.played(route) is some(end) { lists(found, end, route.size) }
 }
 
 // The list has whatever this transfer leads to.
-spec fn is_tried(found: [Position], from: Position, at: Int) -> Bool {
-  if from.building.after(at) is some(next) { lists(found, next.building, from.route.size + 1) }
+spec fn is_tried(found: [Position], from: Position, move: Move) -> Bool {
+  if from.building.after(move) is some(next) { lists(found, next.building, from.route.size + 1) }
 }
 
 // Every transfer has been tried from each of the first `visited` positions.
 spec fn is_searched(start: Building, found: [Position], visited: Int) -> Bool {
   lists(found, start, 0) and 0 <= visited <= found.size and every i in 0..visited {
-    every at: Int { is_tried(found, found[i], at) }
+    every move: Move { is_tried(found, found[i], move) }
   }
 }
 
@@ -129,14 +131,13 @@ spec fn is_queue(start: Building, found: [Position], seen: Set<Building>, visite
       any position in found { position.building == building }
     })
     and every position in found {
-      position.building.parcels.size == start.parcels.size
-        and if found.get(visited) is some(next) { position.route.size <= next.route.size + 1 }
+      if found.get(visited) is some(next) { position.route.size <= next.route.size + 1 }
     }
 }
 
 // Take a route that's no longer than any that's still to visit. Without its last transfer, it leads
 // to a position that has been visited, and that transfer was tried from there.
-proof fn misses_nothing(start: Building, found: [Position], visited: Int, route: [Int]) {
+proof fn misses_nothing(start: Building, found: [Position], visited: Int, route: [Move]) {
   require is_searched(start, found, visited)
   require every i in visited..found.size { route.size <= found[i].route.size }
   claim covers(found, start, route)

@@ -6,9 +6,9 @@ import ./street
 fn can_finish_within(start: Building, transfers: Int) -> Bool {
   if start.is_solved() { return true }
   if transfers == 0 { return false }
-  for at in 0..start.parcels.size {
+  for move in model.any_moves(start) {
     var next = copy start
-    _ = next.transfer(at) catch _ { continue }
+    _ = next.transfer(move) catch _ { continue }
     if can_finish_within(next, transfers - 1) { return true }
   }
 
@@ -19,7 +19,7 @@ test "the route that's found delivers everything, in par" {
   for house in houses {
     route = shortest_route(house.start) else panic("house {house.number} has no route")
     var building = copy house.start
-    for at in route { _ = building.transfer(at) }
+    for move in route { _ = building.transfer(move) }
     expect building.is_solved() and route.size == house.par
   }
 }
@@ -41,7 +41,7 @@ test "par, and the way on from every position or the lack of one, agree with the
 
   for state, route in routes {
     var building = copy house.start
-    for at in route { _ = building.transfer(at) }
+    for move in route { _ = building.transfer(move) }
     expect model.state_of(building) == state
     expect shortest_route(building)?.size == distances.get(state)
   }
@@ -50,14 +50,14 @@ test "par, and the way on from every position or the lack of one, agree with the
 test "a position with no way home has no route" {
   // In house 2, the brick goes down before the keys are aboard.
   var building = copy houses[1].start
-  _ = building.transfer(1)
+  _ = building.transfer(Move { at: 1 })
   expect shortest_route(building) is none
   expect not can_finish_within(building, 10)
 }
 
 test "a solved position needs no transfers" {
   var building = copy houses[0].start
-  _ = building.transfer(0)
-  _ = building.transfer(0)
+  _ = building.transfer(Move { at: 0 })
+  _ = building.transfer(Move { at: 0 })
   expect shortest_route(building) == some([])
 }

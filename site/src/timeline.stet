@@ -1,5 +1,6 @@
 // The game at one house, with the turns that Undo and Redo go back and forth between.
 import ./building { Building, is_within_reach }
+import ./move { Move }
 import ./turn { Turn, replay }
 
 // The turns before `now` are for Undo, and those after it for Redo. Only this file can make or
@@ -15,7 +16,7 @@ pub type Timeline { pub readonly start: Building, turns: List<Turn>, now: Size }
   }
 
 // Takes up a saved game where it was left, with each of its transfers there to be undone.
-pub fn Timeline.resume(start: Building, route: [Int]) -> Timeline {
+pub fn Timeline.resume(start: Building, route: [Move]) -> Timeline {
   claim result.start == start and not result.can_redo()
   claim result.turn().route.is_prefix_of(route) and result.now == result.turn().route.size
   claim start.is_solved() or not result.turn().building.is_solved()
@@ -41,17 +42,17 @@ pub fn Timeline.can_undo(self) -> Bool { @now > 0 }
 pub fn Timeline.can_redo(self) -> Bool { @now + 1 < @turns.size }
 
 // Returns false if the house is solved, or the rules refuse the transfer.
-pub fn Timeline.transfer(edit self, at: Int) -> Bool {
+pub fn Timeline.transfer(edit self, move: Move) -> Bool {
   spec before = old @turn()
-  claim result == (is_within_reach(before.building, at) and not before.building.is_solved())
+  claim result == (is_within_reach(before.building, move) and not before.building.is_solved())
   claim if result {
-    @turn().route == before.route + [at] and @turn().follows(before) and @is_step_from(old self)
+    @turn().route == before.route + [move] and @turn().follows(before) and @is_step_from(old self)
   } else {
     identical(self, old self)
   }
 
   if @turn().building.is_solved() { return false }
-  next = @turn().after(at) else return false
+  next = @turn().after(move) else return false
   @turns.truncate(@now + 1)
   @turns.push(next)
   @now += 1
@@ -84,7 +85,7 @@ spec fn Timeline.is_step_from(self, earlier: Timeline) -> Bool {
 
 // Goes on to a game that was played somewhere else, by way of a restart if it doesn't continue this
 // one.
-pub fn Timeline.catch_up(edit self, route: [Int]) {
+pub fn Timeline.catch_up(edit self, route: [Move]) {
   claim @start == old @start and @turn().route == Timeline.resume(@start, route).turn().route
 
   // Undo can still bring back this turn, and each one before it.
@@ -105,7 +106,9 @@ pub fn Timeline.undo(edit self) -> Bool {
   claim @now == old @now - (if result { 1 } else { 0 })
 
   // Unless it's a restart that's undone, just the last transfer is taken back.
-  claim if (old @turn()).route.last() is some(at) { (old @turn()).route == @turn().route + [at] }
+  claim if (old @turn()).route.last() is some(move) {
+    (old @turn()).route == @turn().route + [move]
+  }
 
   if not @can_undo() { return false }
   @now -= 1

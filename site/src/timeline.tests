@@ -12,7 +12,7 @@ type Step = dog | keys | bread | undo | redo | restart | reload | back_up
 
 fn state_after(route: [Int]) -> State? {
   var state = model.state_of(start)
-  for at in route { state = try model.moved(start, state, at) }
+  for at in route { state = try model.moved(start, state, Move { at }) }
   state
 }
 
@@ -54,7 +54,7 @@ test "a Timeline agrees with two stacks of routes" (steps: List<Step>) {
   var timeline = Timeline.resume(start, []), stacks = Stacks {}
   for step in steps {
     match step {
-      :dog | :keys | :bread => _ = timeline.transfer(Int(step))
+      :dog | :keys | :bread => _ = timeline.transfer(Move { at: Int(step) })
       :undo => _ = timeline.undo()
       :redo => _ = timeline.redo()
       :restart => _ = timeline.start_over()
@@ -66,7 +66,7 @@ test "a Timeline agrees with two stacks of routes" (steps: List<Step>) {
     }
 
     stacks.follow(step)
-    expect timeline.turn().route == stacks.route
+    expect timeline.turn().route == stacks.route.map(at => Move { at })
     expect model.state_of(timeline.turn().building) == state_after(stacks.route)
     expect timeline.can_undo() != stacks.past.is_empty()
     expect timeline.can_redo() != stacks.future.is_empty()

@@ -14,8 +14,8 @@ fn color(bay: Int) -> Str { Color.all[bay].label }
 
 // Says where the last parcel went, and then has a line for each pull.
 pub fn report(turn: Turn) -> List<Text> {
-  at = turn.route.last() else return opening
-  parcel = turn.building.parcels[at]
+  move = turn.route.last() else return opening
+  parcel = turn.building.parcels[move.at]
   news = match parcel.place {
     :basket => "{parcel.item.title()} loaded into {color(parcel.bay)}."
     :window(floor) if parcel.is_delivered() => "{parcel.item.title()} delivered to floor {floor}."

@@ -1,9 +1,10 @@
 import ./first_houses { houses }
+import ./move { Move }
 
 fn played(number: Int, route: [Int]) -> Turn {
   var turn = Turn { building: houses[number - 1].start }
   for at in route {
-    turn = turn.after(at) else panic("the route has a transfer that's refused")
+    turn = turn.after(Move { at }) else panic("the route has a transfer that's refused")
   }
 
   turn
