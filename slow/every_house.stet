@@ -12,8 +12,8 @@ import /site/src/street
 const published = "535673038b0cc92b"
 
 fn plan(number: Number) -> Text {
-  house = street.house_at(number)
-  var text = "{house.number} {house.name} {house.par} {house.start.friction}"
+  house = street.house_at(:street(number))
+  var text = "{house.number()} {house.name} {house.par} {house.start.friction}"
   for basket in house.start.baskets {
     text.add(", {basket.pounds} {basket.floor} {basket.lowest} {basket.highest}")
   }

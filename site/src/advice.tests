@@ -1,5 +1,6 @@
 import ./first_houses
 import ./house { Number }
+import ./lane_houses
 import ./model
 import ./street
 
@@ -31,15 +32,16 @@ fn expect_advice_to_win(start: Building, choices: [u8]) {
 }
 
 test "however a game has gone, following the advice wins it" (choices: List<u8>) {
-  for house in first_houses.houses { expect_advice_to_win(house.start, choices) }
+  for house in first_houses.houses + lane_houses.houses {
+    expect_advice_to_win(house.start, choices)
+  }
 }
 
 test "so it does at a made-up house" (choices: List<u8>, number: Number) {
-  expect_advice_to_win(street.house_at(number).start, choices)
+  expect_advice_to_win(street.house_at(:street(number)).start, choices)
 }
 
-test "the advice at every position is the plain model's" {
-  start = street.house_at(each(1..=16)).start
+fn expect_model_to_agree(start: Building) {
   distances = model.distances(start)
   for state, route in model.routes(start, ends_at_wins: true) {
     timeline = Timeline.resume(start, route)
@@ -63,4 +65,13 @@ test "the advice at every position is the plain model's" {
       }
     }
   }
+}
+
+test "the advice at every position is the plain model's" {
+  expect_model_to_agree(street.house_at(:street(each(1..=16))).start)
+}
+
+test "so it is in the Lane" {
+  set_time_limit(120s)
+  expect_model_to_agree(lane_houses.houses[each(0..8)].start)
 }

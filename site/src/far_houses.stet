@@ -20,7 +20,7 @@ const trees: List<Text> = ["Linden", "Maple", "Chestnut", "Willow", "Quince", "J
 const homes: List<Text> = ["Court", "Mansions", "House", "Buildings", "Terrace", "Tower"]
 
 pub fn make(number: Number) -> House {
-  claim result.number == number and result.has_true_par()
+  claim result.address == :street(number) and result.has_true_par()
 
   var rng = random.new(number)
   name = "{trees[rng.below(trees.size)]} {homes[rng.below(homes.size)]}"
@@ -37,7 +37,7 @@ pub fn make(number: Number) -> House {
     // it.
     start = draft.built()
     route = search.shortest_route(start) else panic("the draft's search found a way")
-    return House { number, name, story: story(draft.parcels), start, par: route.size }
+    return House { address: :street(number), name, story: story(draft.parcels), start, par: route.size }
   }
 }
 

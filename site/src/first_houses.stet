@@ -4,7 +4,7 @@ import ./house { House }
 import ./parcel { Item, Parcel, Sill }
 import ./rope { Basket, Floor }
 
-fn basket(pounds: Size, floor: Floor, stops: (Floor, Floor)) -> Basket {
+pub fn basket(pounds: Size, floor: Floor, stops: (Floor, Floor)) -> Basket {
   Basket { pounds, floor, lowest: stops.0, highest: stops.1 }
 }
 
@@ -19,7 +19,7 @@ fn spare(item: Item, bay: Size, floor: Floor) -> Parcel {
 // A Building takes its baskets, its parcels and its friction. The tests check each par by a search.
 pub const houses: List<House> = [
   House {
-    number: 1,
+    address: :street(1),
     name: "Still Warm",
     story: "Madame Olive on the fifth floor has baked one loaf too many. Put it in the basket, watch the rope, and take it out at the bottom.",
     par: 2,
@@ -36,7 +36,7 @@ pub const houses: List<House> = [
     ),
   },
   House {
-    number: 2,
+    address: :street(2),
     name: "Locked Out",
     story: "Nothing goes up unless something heavier comes down. Those keys are wanted on the top floor, and somebody has left a brick there.",
     par: 3,
@@ -56,7 +56,7 @@ pub const houses: List<House> = [
     ),
   },
   House {
-    number: 3,
+    address: :street(3),
     name: "Rusty Pulleys",
     story: "Nobody has oiled these pulleys in years, so it takes a big difference to shift them. The cake is late for a birthday.",
     par: 5,
@@ -77,7 +77,7 @@ pub const houses: List<House> = [
     ),
   },
   House {
-    number: 4,
+    address: :street(4),
     name: "A Small Dog",
     story: "Bread, keys and Biscuit, who would like his walk. All three are going down, and the order matters.",
     par: 6,
@@ -98,7 +98,7 @@ pub const houses: List<House> = [
     ),
   },
   House {
-    number: 5,
+    address: :street(5),
     name: "Freshly Oiled",
     story: "The caretaker has been busy with the oil can. Here a single pound is enough to set everything moving.",
     par: 7,
@@ -119,7 +119,7 @@ pub const houses: List<House> = [
     ),
   },
   House {
-    number: 6,
+    address: :street(6),
     name: "The Attic Key",
     story: "The cake goes all the way down and the keys go up to the attic. Height is your only fuel, so spend it with care.",
     par: 8,
@@ -141,7 +141,7 @@ pub const houses: List<House> = [
     ),
   },
   House {
-    number: 7,
+    address: :street(7),
     name: "Market Day",
     story: "Everyone bought something for someone else. Luckily, a basket can carry two things at once.",
     par: 10,
@@ -164,7 +164,7 @@ pub const houses: List<House> = [
     ),
   },
   House {
-    number: 8,
+    address: :street(8),
     name: "Breakfast Upstairs",
     story: "The bread has to climb two floors, and the best counterweight in the house is wagging its tail.",
     par: 10,
@@ -186,7 +186,7 @@ pub const houses: List<House> = [
     ),
   },
   House {
-    number: 9,
+    address: :street(9),
     name: "Sunday Lunch",
     story: "Fish for the first floor, cake for the second, and the dog well away from both. The geranium is going to see a good deal of the building.",
     par: 12,
@@ -209,7 +209,7 @@ pub const houses: List<House> = [
     ),
   },
   House {
-    number: 10,
+    address: :street(10),
     name: "The Tall House",
     story: "Seven floors and four neighbors waiting. A parcel may have to stop at a stranger's window on the way.",
     par: 15,
@@ -232,7 +232,7 @@ pub const houses: List<House> = [
     ),
   },
   House {
-    number: 11,
+    address: :street(11),
     name: "Moving Day",
     story: "The stairs are blocked by a piano, so everything goes by rope. Even a parcel that's going down can do some lifting.",
     par: 17,
@@ -256,7 +256,7 @@ pub const houses: List<House> = [
     ),
   },
   House {
-    number: 12,
+    address: :street(12),
     name: "The Street Party",
     story: "Five deliveries, one geranium, and the whole street watching. Biscuit has been told to be brave.",
     par: 20,

@@ -1,5 +1,5 @@
 test "the houses are numbered in order" {
-  expect houses.map(house => Int(house.number)) == [1, 2, 3, 4, 5, 6, 7, 8, 9, 10, 11, 12]
+  expect houses.map(house => house.number()) == [1, 2, 3, 4, 5, 6, 7, 8, 9, 10, 11, 12]
 }
 
 test "stars are given for par, for half as many again, and for finishing" {

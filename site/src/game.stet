@@ -8,8 +8,8 @@ import ./sounds
 import ./street
 import ./timeline { Timeline }
 
-pub var house = street.house_at(number_in_address() else saved.progress.last_house)
-live saved_route = saved.progress.visit(@house.number).moves()
+pub var house = street.house_at(:street(number_in_address() else saved.progress.last_house))
+live saved_route = saved.progress.visit(@house.number()).moves()
 pub var timeline = Timeline.resume(@house.start, @saved_route)
 var motion = Playback(@timeline.turn().building)
 
@@ -25,7 +25,7 @@ pub live building = @turn.building
 pub live transfers = @turn.route.size
 pub live pose = @motion.pose()
 pub live is_moving = @motion.is_moving()
-pub live best = saved.progress.visit(@house.number).best
+pub live best = saved.progress.visit(@house.number()).best
 pub live can_undo = @timeline.can_undo()
 pub live can_redo = @timeline.can_redo()
 
@@ -39,17 +39,17 @@ task follow_address {
   restart on router.url
 
   number = number_in_address() else {
-    router.replace("?house={@house.number}")
+    router.replace("?house={@house.number()}")
     return
   }
 
-  if number != @house.number { enter(number) }
+  if number != @house.number() { enter(number) }
   saved.note_visit(number)
 }
 
 // Opens a house where it was left, with its history for Undo.
 fn enter(number: Number) {
-  @house = street.house_at(number)
+  @house = street.house_at(:street(number))
   @timeline = Timeline.resume(@house.start, @saved_route)
   @motion = Playback(@building)
   @question = none
@@ -129,7 +129,7 @@ fn show_jump() {
 fn note_change() {
   @question = none
   @aimed = none
-  saved.record(@house.number, @turn)
+  saved.record(@house.number(), @turn)
 }
 
 task animate {

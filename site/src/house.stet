@@ -1,4 +1,4 @@
-// One puzzle, as a house on the street.
+// One puzzle, as a house on the street or in the Lane.
 import ./building { Building }
 import ./rope { Floor }
 import ./search
@@ -12,10 +12,23 @@ pub table Color | label: Str {
   violet        | "Violet"
 }
 
+pub const lane_length = 8
+
 pub type Number = Int where 1 <= it <= 999_999
+pub type LaneNumber = Int where 1 <= it <= lane_length
+
+// The street and the Lane each have a house 1.
+pub type Address = street(Number) | lane(LaneNumber)
 
 // `par` is the fewest transfers that deliver everything.
-pub data House { number: Number, name: Text, story: Text, start: Building, par: Int }
+pub data House { address: Address, name: Text, story: Text, start: Building, par: Int }
+
+pub fn House.number(self) -> Int {
+  match @address {
+    :street(number) => number
+    :lane(number) => number
+  }
+}
 
 // The house can be solved in its par, and in no fewer transfers.
 pub spec fn House.has_true_par(self) -> Bool { search.is_fewest(@start, @par) }

@@ -15,7 +15,7 @@ pub view Heading(children: view()) {
       <h1>"One Rope, Five Baskets"</h1>
       children()
     </div>
-    <h2><small>"No. {game.house.number} "</small>{game.house.name}</h2>
+    <h2><small>"No. {game.house.number()} "</small>{game.house.name}</h2>
     <p class="story">{game.house.story}</p>
   </header>
 }
@@ -80,7 +80,7 @@ view Victory() {
     <Stars count={game.house.stars(game.transfers)}/>
     <h3>"All delivered!"</h3>
     <p>{words.verdict(game.house, game.transfers)}</p>
-    if Number.of(game.house.number + 1) is some(next) {
+    if Number.of(game.house.number() + 1) is some(next) {
       <a class="button primary" href="?house={next}" autofocus>
         "Next house"<Icon name={icons.arrow_right}/>
       </a>

@@ -11,7 +11,7 @@ pub view Scene() {
   live top_floor = game.house.top_floor()
 
   <div
-    class="stage hour-{game.house.number % 4} paint-{game.house.number % 5}"
+    class="stage hour-{game.house.number() % 4} paint-{game.house.number() % 5}"
     class.festive={game.is_won}
   >
     <svg
@@ -44,7 +44,7 @@ view Neighbors() {
       parcels={game.building.parcels}
       at={at}
       home={home}
-      variety={game.house.number + at}
+      variety={game.house.number() + at}
       is_happy={parcel.is_delivered()}
     />
   }

@@ -41,7 +41,7 @@ pub view Facade(house: House) {
       <text class="floor-number" x="23" y="-26">"{floor}"</text>
       for bay, color in Color.all key bay {
         <g class="tint-{color.name}" transform="translate({layout.window_x(bay)} 0)">
-          <Casement variety={(house.number * 7 + floor * floor * 3 + bay * (floor + 2)) % 5}/>
+          <Casement variety={(house.number() * 7 + floor * floor * 3 + bay * (floor + 2)) % 5}/>
         </g>
       }
     </g>

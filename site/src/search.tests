@@ -1,4 +1,5 @@
 import ./first_houses { houses }
+import ./house { House }
 import ./model
 import ./street
 
@@ -17,7 +18,7 @@ fn can_finish_within(start: Building, transfers: Int) -> Bool {
 
 test "the route that's found delivers everything, in par" {
   for house in houses {
-    route = shortest_route(house.start) else panic("house {house.number} has no route")
+    route = shortest_route(house.start) else panic("house {house.number()} has no route")
     var building = copy house.start
     for move in route { _ = building.transfer(move) }
     expect building.is_solved() and route.size == house.par
@@ -27,14 +28,12 @@ test "the route that's found delivers everything, in par" {
 test "no shorter sequence of transfers does it" {
   // That would take too long over houses 10 to 12, which the next test covers.
   for number in [1, 2, 3, 4, 5, 6, 7, 8, 9, 13, 14, 15, 16] {
-    house = street.house_at(number)
+    house = street.house_at(:street(number))
     expect not can_finish_within(house.start, house.par - 1)
   }
 }
 
-test "par, and the way on from every position or the lack of one, agree with the plain model" {
-  set_time_limit(120s)
-  house = street.house_at(each(1..=40))
+fn expect_model_to_agree(house: House) {
   (routes, distances) = (model.routes(house.start), model.distances(house.start))
   expect distances.get(model.state_of(house.start)) == house.par
   expect explore(house.start, _ => false).size == routes.size
@@ -45,6 +44,16 @@ test "par, and the way on from every position or the lack of one, agree with the
     expect model.state_of(building) == state
     expect shortest_route(building)?.size == distances.get(state)
   }
+}
+
+test "par, and the way on from every position or the lack of one, agree with the plain model" {
+  set_time_limit(120s)
+  expect_model_to_agree(street.house_at(:street(each(1..=40))))
+}
+
+test "so they do in the Lane" {
+  set_time_limit(120s)
+  expect_model_to_agree(street.house_at(:lane(each(1..=8))))
 }
 
 test "a position with no way home has no route" {

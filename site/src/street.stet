@@ -1,13 +1,19 @@
-// Finds a house by its number.
+// Finds a house by its address.
 import ./far_houses
 import ./first_houses
-import ./house { House, Number }
+import ./house { Address, House }
+import ./lane_houses
 import ./progress { Progress }
 
-pub fn house_at(number: Number) -> House {
-  claim if number > first_houses.houses.size { result.number == number and result.has_true_par() }
+pub fn house_at(address: Address) -> House {
+  claim if address is :street(number) and number > first_houses.houses.size {
+    result.address == address and result.has_true_par()
+  }
 
-  first_houses.houses.get(number - 1) else far_houses.make(number)
+  match address {
+    :street(number) => first_houses.houses.get(number - 1) else far_houses.make(number)
+    :lane(number) => lane_houses.houses[number - 1]
+  }
 }
 
 // The nearest of the made-up houses that hasn't been solved.

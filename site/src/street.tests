@@ -1,6 +1,7 @@
 import codec
 import sha256
 import test_tabs { css, open_tab }
+import ./house { Number }
 import ./reading { score }
 import ./search
 import ./words
@@ -10,12 +11,15 @@ fn expect_playable(house: House) {
   (baskets, parcels) = (house.start.baskets, house.start.parcels)
   expect baskets.size == 5 and parcels.size <= 6 and house.top_floor() <= 7
   expect Set.of(parcels.map(parcel => parcel.item)).size == parcels.size
+  is_in_street = house.address is :street(_)
+  expect house.start.shared.is_empty() == is_in_street
   for parcel in parcels {
     expect parcels.count(other => other.bay == parcel.bay) <= 2
     expect not parcel.is_delivered()
     expect parcel.place is :window(floor) and floor <= house.top_floor()
     if parcel.home is some(home) {
-      expect home.bay == parcel.bay and parcels.count(other => other.home == home) == 1
+      expect parcels.count(other => other.home == home) == 1
+      if is_in_street { expect home.bay == parcel.bay }
     }
   }
 
@@ -24,22 +28,27 @@ fn expect_playable(house: House) {
 
 test "every one of the first hundred houses can be drawn, and solved in exactly its par" {
   for number in 1..=100 {
-    house = house_at(number)
-    expect house.number == number
+    house = house_at(:street(number))
+    expect house.number() == number
     expect_playable(house)
   }
 }
 
-test "so can a house anywhere on the street" (number: Number) { expect_playable(house_at(number)) }
+test "so can a house anywhere on the street" (number: Number) {
+  expect_playable(house_at(:street(number)))
+}
+
+test "so can a house in the Lane" { expect_playable(house_at(:lane(each(1..=8)))) }
 
 test "a far house isn't trivial, and is the same at each visit" {
-  expect house_at(13) == house_at(13) and house_at(13).start != house_at(14).start
-  expect house_at(999_999).par >= 9
+  expect house_at(:street(13)) == house_at(:street(13))
+    and house_at(:street(13)).start != house_at(:street(14)).start
+  expect house_at(:street(999_999)).par >= 9
 }
 
 // All that a best score or a saved game depends on, in the order that a route counts the parcels.
 fn plan(number: Number) -> List<Text> {
-  house = house_at(number)
+  house = house_at(:street(number))
   baskets = house.start.baskets.map(basket => {
     "{basket.pounds} lb on {basket.floor}, stops {basket.lowest} and {basket.highest}"
   })
@@ -88,7 +97,7 @@ test "the set houses, and made-up ones all along the street, are the ones that w
 // The page runs as JavaScript, and the tests above don't.
 test "the page makes up the same houses" with test_tabs {
   for number in [13, 20_827, 999_999] {
-    (house, tab) = (house_at(number), open_tab("/?house={number}"))
+    (house, tab) = (house_at(:street(number)), open_tab("/?house={number}"))
     expect tab.texts(css("h2")) == ["No. {number} {house.name}"]
     expect score(tab) == ["0", "{house.par}"]
     expect tab.attribute(css(".stage svg"), "aria-label") == words.describe(house.start)

@@ -9,7 +9,7 @@ import ./stars { Stars }
 import ./street
 
 fn stars_at(house: House) -> Int {
-  saved.progress.visit(house.number).best.map(best => house.stars(best)) else 0
+  saved.progress.visit(house.number()).best.map(best => house.stars(best)) else 0
 }
 
 pub view StreetMap(on.close) {
@@ -25,14 +25,14 @@ pub view StreetMap(on.close) {
       </button>
     </header>
     <nav aria-label="Houses">
-      for house in houses key house.number {
+      for house in houses key house.number() {
         <a
-          href="?house={house.number}"
-          aria-current={if house.number == game.house.number { "page" }}
+          href="?house={house.number()}"
+          aria-current={if house.number() == game.house.number() { "page" }}
           on.click={on.close()}
         >
           <Miniature house={house} is_lit={stars_at(house) > 0}/>
-          <b>"{house.number}. {house.name}"</b>
+          <b>"{house.number()}. {house.name}"</b>
           <Stars count={stars_at(house)}/>
         </a>
       }
@@ -50,7 +50,7 @@ view Miniature(house: House, is_lit: Bool) {
   live roof = -12 * house.top_floor() - 6
 
   <svg
-    class="paint-{house.number % 5}"
+    class="paint-{house.number() % 5}"
     class.lit={is_lit}
     viewBox="0 -96 104 96"
     aria-hidden="true"
