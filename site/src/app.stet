@@ -38,7 +38,7 @@ view Page() {
   <main on.keydown={hear_key(event)}>
     <Heading><Menu/></Heading>
     <Scene/>
-    <Panel/>
+    <Panel on.open_map={obey(:street)}/>
     if @overlay == :street { <StreetMap on.close={@overlay = none}/> }
     if @overlay == :help {
       <Help on.close={@overlay = none}><shortcuts.Sheet commands={commands.all}/></Help>

@@ -37,7 +37,13 @@ pub fn make(number: Number) -> House {
     // it.
     start = draft.built()
     route = search.shortest_route(start) else panic("the draft's search found a way")
-    return House { address: :street(number), name, story: story(draft.parcels), start, par: route.size }
+    return House {
+      address: :street(number),
+      name,
+      story: story(draft.parcels),
+      start,
+      par: route.size,
+    }
   }
 }
 

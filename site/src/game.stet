@@ -1,6 +1,6 @@
 // The game that's being played, and the things that a player can do to it.
 import router
-import ./house { Number }
+import ./house { Address, LaneNumber, Number }
 import ./move { Move }
 import ./playback { Playback }
 import ./saved
@@ -8,8 +8,8 @@ import ./sounds
 import ./street
 import ./timeline { Timeline }
 
-pub var house = street.house_at(:street(number_in_address() else saved.progress.last_house))
-live saved_route = saved.progress.visit(@house.number()).moves()
+pub var house = street.house_at(asked_address() else saved.progress.last_address())
+live saved_route = saved.progress.visit(@house.address).moves()
 pub var timeline = Timeline.resume(@house.start, @saved_route)
 var motion = Playback(@timeline.turn().building)
 
@@ -25,31 +25,37 @@ pub live building = @turn.building
 pub live transfers = @turn.route.size
 pub live pose = @motion.pose()
 pub live is_moving = @motion.is_moving()
-pub live best = saved.progress.visit(@house.number()).best
+pub live best = saved.progress.visit(@house.address).best
 pub live can_undo = @timeline.can_undo()
 pub live can_redo = @timeline.can_redo()
 
 // The cheering waits until the picture has caught up.
 pub live is_won = @building.is_solved() and not @is_moving
 
-fn number_in_address() -> Number? { Number.of(try (try router.query("house")).to_int()) }
+fn queried(name: Str) -> Int? { (try router.query(name)).to_int() }
+
+// If there's a good number for both, the street's wins.
+fn asked_address() -> Address? {
+  if queried("house") is some(asked) and Number.of(asked) is some(number) { return :street(number) }
+  :lane(try LaneNumber.of(try queried("lane")))
+}
 
 // The address says which house is open, so that a link can be shared and Back works.
 task follow_address {
   restart on router.url
 
-  number = number_in_address() else {
-    router.replace("?house={@house.number()}")
+  address = asked_address() else {
+    router.replace(@house.address.link())
     return
   }
 
-  if number != @house.number() { enter(number) }
-  saved.note_visit(number)
+  if address != @house.address { enter(address) }
+  saved.note_visit(address)
 }
 
 // Opens a house where it was left, with its history for Undo.
-fn enter(number: Number) {
-  @house = street.house_at(:street(number))
+fn enter(address: Address) {
+  @house = street.house_at(address)
   @timeline = Timeline.resume(@house.start, @saved_route)
   @motion = Playback(@building)
   @question = none
@@ -129,7 +135,7 @@ fn show_jump() {
 fn note_change() {
   @question = none
   @aimed = none
-  saved.record(@house.number(), @turn)
+  saved.record(@house.address, @turn)
 }
 
 task animate {

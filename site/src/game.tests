@@ -1,5 +1,8 @@
-import test_tabs { css, open_tab, role }
+import json
+import test_tabs { css, open_tab, role, wait }
+import ./lane_houses
 import ./reading { basket_floors, play, score }
+import ./search
 
 with test_tabs
 
@@ -105,4 +108,56 @@ test "the sound stays off once it has been turned off" {
   tab.reload()
   play(tab, "bread bread")
   expect tab.is_visible("Turn sound on") and tab.is_visible("All delivered!")
+}
+
+test "a visit with no good number reopens the last house, in the Lane or the street" {
+  tab = open_tab("/?lane=2")
+  tab.press("2")
+  for query in ["", "?lane=9", "?lane=x", "?lane=0", "?lane=-1", "?house=0"] {
+    tab.visit("/{query}")
+    expect tab.address() == "/?lane=2" and tab.texts(css("h2")) == ["Lane 2 Crossed Paths"]
+    expect score(tab) == ["1", "8"]
+  }
+
+  tab.visit("/?house=2")
+  tab.visit("/?lane=9")
+  expect tab.address() == "/?house=2" and score(tab) == ["0", "3"]
+}
+
+test "a good house number wins over a lane number, and a bad one doesn't" {
+  expect open_tab("/?house=3&lane=1").texts(css("h2")) == ["No. 3 Rusty Pulleys"]
+  expect open_tab("/?house=0&lane=1").texts(css("h2")) == ["Lane 1 Pass It On"]
+}
+
+test "a game that was saved before there was a Lane opens as it was left" {
+  tab = open_tab("/?house=1")
+  tab.store(
+    :local,
+    "progress",
+    `{"visits":[[12,{"route":[0,2]}]],"last_house":12,"warns_of_dead_ends":true,"has_sound":true}`,
+  )
+
+  tab.visit("/")
+  expect tab.address() == "/?house=12" and score(tab) == ["2", "20"]
+  expect basket_floors(tab) == [4.0, 6.0, 3.0, 5.0, 2.0]
+  places = tab.texts(css(".about small"))
+  expect places[0] == "In Red, wanted on floor 4" and places[2] == "In Green, wanted on floor 3"
+  tab.press("1")
+  expect tab.texts(css(".about small"))[0] == "Delivered to floor 4"
+}
+
+test "Next house goes along the Lane, and after the eighth there's the map" {
+  set_time_limit(120s)
+  (number, way_on) = each((3, "Next house"), (8, "Back to the map"))
+  tab = open_tab("/?house=1")
+  win = search.shortest_route(lane_houses.houses[number - 1].start) else panic("it has a win")
+  route = win[..win.size - 1].map(move => move.code())
+  tab.store(:local, "progress", json.fill(`{"lane_visits":[[?,{"route":?}]]}`, number, route))
+  tab.visit("/?lane={number}")
+  tab.press("{win[win.size - 1].at + 1}")
+  wait(5s)
+  expect tab.is_focused(way_on) and tab.count(css(".victory .primary")) == 1
+  tab.click(way_on)
+  expect tab.address() == if number == 3 { "/?lane=4" } else { "/?lane=8" }
+  expect tab.is_visible("The Lane") == (number == 8)
 }

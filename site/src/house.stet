@@ -20,6 +20,21 @@ pub type LaneNumber = Int where 1 <= it <= lane_length
 // The street and the Lane each have a house 1.
 pub type Address = street(Number) | lane(LaneNumber)
 
+pub fn Address.link(self) -> Href {
+  match self {
+    :street(number) => "?house={number}"
+    :lane(number) => "?lane={number}"
+  }
+}
+
+// The house after this one, unless it's the last.
+pub fn Address.next(self) -> Address? {
+  match self {
+    :street(number) => :street(try Number.of(number + 1))
+    :lane(number) => :lane(try LaneNumber.of(number + 1))
+  }
+}
+
 // `par` is the fewest transfers that deliver everything.
 pub data House { address: Address, name: Text, story: Text, start: Building, par: Int }
 

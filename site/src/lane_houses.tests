@@ -1,5 +1,4 @@
 import ./model
-import ./move { Move }
 import ./search
 
 test "the houses are numbered in order, and their pars rise" {

@@ -2,7 +2,7 @@
 import icons { Icon }
 import ./coach
 import ./game
-import ./house { Color, Number }
+import ./house { Color }
 import ./item_art { ItemIcon }
 import ./parcel { Parcel }
 import ./saved
@@ -15,12 +15,12 @@ pub view Heading(children: view()) {
       <h1>"One Rope, Five Baskets"</h1>
       children()
     </div>
-    <h2><small>"No. {game.house.number()} "</small>{game.house.name}</h2>
+    <h2><small>"{words.label(game.house.address)} "</small>{game.house.name}</h2>
     <p class="story">{game.house.story}</p>
   </header>
 }
 
-pub view Panel() {
+pub view Panel(on.open_map) {
   <section aria-label="Controls">
     <dl>
       <div><dt>"Transfers"</dt><dd>"{game.transfers}"</dd></div>
@@ -28,7 +28,7 @@ pub view Panel() {
       if game.best is some(best) { <div><dt>"Best"</dt><dd>"{best}"</dd></div> }
     </dl>
     if game.is_won {
-      <Victory/>
+      <Victory on.open_map={on.open_map()}/>
     } else {
       <ul aria-label="Parcels">
         for at, parcel in game.building.parcels key at { <ParcelRow at={at} parcel={parcel}/> }
@@ -75,15 +75,19 @@ view DeadEnd(count: Int) {
   </div>
 }
 
-view Victory() {
+view Victory(on.open_map) {
   <div class="victory">
     <Stars count={game.house.stars(game.transfers)}/>
     <h3>"All delivered!"</h3>
     <p>{words.verdict(game.house, game.transfers)}</p>
-    if Number.of(game.house.number() + 1) is some(next) {
-      <a class="button primary" href="?house={next}" autofocus>
+    if game.house.address.next() is some(next) {
+      <a class="button primary" href={next.link()} autofocus>
         "Next house"<Icon name={icons.arrow_right}/>
       </a>
+    } else if game.house.address is :lane(_) {
+      <button class="primary" autofocus on.click={on.open_map()}>
+        <Icon name={icons.building_2}/>"Back to the map"
+      </button>
     }
   </div>
 }

@@ -6,8 +6,9 @@ test "a bad value is all that's lost from what was saved" {
       .replace("GOOD", good)
       .replace("BAD", bad)
   ) else panic("nothing was read")
-  expect read.visit(1) == Visit { best: 2, route: [0] }
-  expect read.visit(2) == Visit { route: [1] } and read.visit(3) == Visit { best: 5 }
+  expect read.visit(:street(1)) == Visit { best: 2, route: [0] }
+  expect read.visit(:street(2)) == Visit { route: [1] }
+    and read.visit(:street(3)) == Visit { best: 5 }
   expect read.last_house == 1
 }
 
@@ -19,7 +20,7 @@ test "an entry of the wrong shape is skipped, and those on both sides of it are 
 
 test "a house that's saved twice keeps its better score" {
   read = Progress.read(`{"visits":[[1,{"best":4}],[1,{"best":2}],[1,{"best":6}]]}`)
-  expect read?.visit(1).best == 2
+  expect read?.visit(:street(1)).best == 2
 }
 
 test "the settings outlast scores that can't be read" {
@@ -39,4 +40,13 @@ test "whatever was saved outlasts a bad entry that's added to it" (progress: Pro
 
 test "text that isn't JSON isn't read, so that the browser keeps a copy of it" {
   expect Progress.read(each("", "hello", `{"visits":[[1,{"best":2}]`)) is none
+}
+
+test "a bad value in the Lane costs nothing else, there or in the street" {
+  read = Progress.read(
+    `{"visits":[[1,{"best":2}]],"lane_visits":[[1,{"best":-1,"route":[0,-1]}],7,[2,{"best":8}]],"last_house":5,"last_lane":9}`
+  ) else panic("nothing was read")
+  expect read.visit(:street(1)) == Visit { best: 2 } and read.visit(:street(2)) == Visit {}
+  expect read.visit(:lane(1)).moves() == [Move { at: 0 }, Move { at: 0, crosses: true }]
+  expect read.visit(:lane(2)) == Visit { best: 8 } and read.last_address() == :street(5)
 }

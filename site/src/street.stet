@@ -19,7 +19,7 @@ pub fn house_at(address: Address) -> House {
 // The nearest of the made-up houses that hasn't been solved.
 pub fn next_far_number(progress: Progress) -> Int {
   var number = first_houses.houses.size + 1
-  while progress.visit(number).best is not none { number += 1 }
+  while progress.visits.get(number)?.best is not none { number += 1 }
   number
 }
 

@@ -20,3 +20,6 @@ svg { width: 100% }
 
 .beyond { display: flex; flex-wrap: wrap; align-items: center; gap: 0.5rem; padding-top: 0.9rem; border-top: 1px solid var(--border) }
 .beyond p { flex: 1 1 16rem; color: var(--muted-foreground) }
+
+.lane { margin-top: 0.9rem; padding-top: 0.9rem; border-top: 1px solid var(--border) }
+.lane > p { margin-top: 0.25rem; color: var(--muted-foreground) }

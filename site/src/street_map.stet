@@ -1,48 +1,68 @@
 // The dialog in which to choose a house.
 import icons { Icon }
 import widgets/dialog
-import ./first_houses { houses }
+import ./first_houses
 import ./game
 import ./house { Color, House }
+import ./lane_houses
 import ./saved
 import ./stars { Stars }
 import ./street
 
 fn stars_at(house: House) -> Int {
-  saved.progress.visit(house.number()).best.map(best => house.stars(best)) else 0
+  saved.progress.visit(house.address).best.map(best => house.stars(best)) else 0
 }
 
 pub view StreetMap(on.close) {
   var today = street.number_of_the_day(Clock.now(), Window.utc_offset_minutes())
   live next = street.next_far_number(saved.progress)
 
-  <dialog.Dialog class="street" aria-label="The street" on.close={on.close()}>
+  <dialog.Dialog class="street" aria-label="The street and the Lane" on.close={on.close()}>
     <header>
       <h2>"The street"</h2>
-      <p class="total">"{houses.sum(house => stars_at(house))} of {houses.size * 3} stars"</p>
+      <Total houses={first_houses.houses}/>
       <button class="ghost icon" aria-label="Close" on.click={on.close()}>
         <Icon name={icons.x}/>
       </button>
     </header>
-    <nav aria-label="Houses">
-      for house in houses key house.number() {
-        <a
-          href="?house={house.number()}"
-          aria-current={if house.number() == game.house.number() { "page" }}
-          on.click={on.close()}
-        >
-          <Miniature house={house} is_lit={stars_at(house) > 0}/>
-          <b>"{house.number()}. {house.name}"</b>
-          <Stars count={stars_at(house)}/>
-        </a>
-      }
-    </nav>
+    <Row label="Houses" houses={first_houses.houses} on.choose={on.close()}/>
     <div class="beyond">
       <p>"The street goes on, with a different house at every number."</p>
       <a class="button" href="?house={@today}" on.click={on.close()}>"Today's house"</a>
       <a class="button" href="?house={@next}" on.click={on.close()}>"Walk on to No. {@next}"</a>
     </div>
+    <section class="lane">
+      <header>
+        <h2>"The Lane"</h2>
+        <Total houses={lane_houses.houses}/>
+      </header>
+      <p>"Here some windows are shared, and parcels are handed from basket to basket."</p>
+      <Row label="Houses in the Lane" houses={lane_houses.houses} on.choose={on.close()}/>
+    </section>
   </dialog.Dialog>
+}
+
+view Total(houses: [House]) {
+  <p class="total">"{houses.sum(house => stars_at(house))} of {houses.size * 3} stars"</p>
+}
+
+view Row(label: Str, houses: [House], on.choose) {
+  <nav aria-label={label}>
+    for house in houses key house.number() {
+      is_open = house.address == game.house.address
+      <a
+        href={house.address.link()}
+        aria-current={if is_open { "page" }}
+        // The Lane is far down the map, and the focus scrolls to it.
+        autofocus={is_open and house.address is :lane(_)}
+        on.click={on.choose()}
+      >
+        <Miniature house={house} is_lit={stars_at(house) > 0}/>
+        <b>"{house.number()}. {house.name}"</b>
+        <Stars count={stars_at(house)}/>
+      </a>
+    }
+  </nav>
 }
 
 // A house in small, with its baskets where they start. Its lights come on once it has been solved.

@@ -9,13 +9,14 @@ test "the street shows the stars that each house has earned, and opens the one t
   tab.click("Next house")
   play(tab, "keys keys keys brick keys")
   tab.click("Houses")
-  expect tab.texts(css(".total")) == ["5 of 36 stars"] and tab.count(css("svg.lit")) == 2
+  expect tab.texts(css(".total")) == ["5 of 36 stars", "0 of 24 stars"]
+    and tab.count(css("svg.lit")) == 2
   for (number, stars) in [(1, 3), (2, 2), (3, 0)] {
-    expect tab.attribute(css("nav a:nth-child({number}) .stars"), "aria-label")
+    expect tab.attribute(css("dialog > nav a:nth-child({number}) .stars"), "aria-label")
       == "{stars} of 3 stars"
   }
 
-  tab.click(css("nav a:nth-child(4)"))
+  tab.click(css("dialog > nav a:nth-child(4)"))
   expect tab.texts(css("h2")) == ["No. 4 A Small Dog"] and score(tab) == ["0", "6"]
 }
 
@@ -65,4 +66,17 @@ test "today's house goes by the player's own date" {
   tab.click("Houses")
   tab.click("Today's house")
   expect tab.address() == "/?house={number}"
+}
+
+test "the map shows the Lane with its own stars, and opens its houses" {
+  tab = open_tab("/")
+  tab.store(:local, "progress", `{"lane_visits":[[1,{"best":6}],[8,{"best":22}]]}`)
+  tab.click("Houses")
+  expect tab.texts(css(".total")) == ["0 of 36 stars", "5 of 24 stars"]
+  expect tab.count(css(".lane a")) == 8 and tab.count(css(".lane [aria-current]")) == 0
+  tab.click(css(".lane a:nth-child(1)"))
+  expect tab.address() == "/?lane=1" and score(tab) == ["0", "4", "6"]
+  tab.click("Houses")
+  expect tab.texts(css("[aria-current] b")) == ["1. Pass It On"]
+  expect tab.is_focused(css(".lane [aria-current]"))
 }

@@ -1,6 +1,6 @@
 // The sentences that tell a player what has happened, and why.
 import ./building { Building }
-import ./house { Color, House }
+import ./house { Address, Color, House }
 import ./parcel { Parcel }
 import ./rope { Pull }
 import ./turn { Turn }
@@ -74,6 +74,13 @@ pub fn hint(parcel: Parcel, left: Int) -> List<Text> {
     "{verb(parcel)} the {parcel.item.name}.",
     "You can finish in {left.with_noun("more transfer", "more transfers")}.",
   ]
+}
+
+pub fn label(address: Address) -> Text {
+  match address {
+    :street(number) => "No. {number}"
+    :lane(number) => "Lane {number}"
+  }
 }
 
 pub fn verdict(house: House, transfers: Int) -> Text {
