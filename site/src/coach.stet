@@ -35,7 +35,7 @@ pub live steps_back: Int? = if not game.is_moving and @advice is some(:back_up(c
 
 pub live news: List<Text> = match (game.question, @advice) {
   (some(:refused(at)), _) => [words.why_refused(game.building, at)]
-  (some(:hint), some(:transfer(move, left))) => words.hint(game.building.parcels[move.at], left)
+  (some(:hint), some(:transfer(move, left))) => words.hint(game.building, move, left)
   else => words.report(game.turn)
 }
 

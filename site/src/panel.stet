@@ -100,7 +100,7 @@ view ParcelRow(at: Int, parcel: Parcel) {
     <span class="tile"><ItemIcon item={parcel.item}/></span>
     <div class="about">
       <b><span>"{parcel.item.title()}, "</span>"{parcel.item.pounds} lb"</b>
-      <small>{words.whereabouts(parcel)}</small>
+      <small>{words.whereabouts(game.building, parcel)}</small>
     </div>
     <kbd aria-hidden="true">"{at + 1}"</kbd>
     <button

@@ -29,4 +29,6 @@ pub fn Parcel.is_at(self, sill: Sill) -> Bool { @bay == sill.bay and @place == :
 pub fn Parcel.is_delivered(self) -> Bool { @home is some(sill) and @is_at(sill) }
 
 // The item's name at the start of a sentence.
-pub fn Item.title(self) -> Text { @name[..1].upper_ascii() + @name[1..] }
+pub fn Item.title(self) -> Text { capitalized(@name) }
+
+pub fn capitalized(text: Str) -> Text { text[..1].upper_ascii() + text[1..] }

@@ -101,7 +101,8 @@ test "the page makes up the same houses" with test_tabs {
     expect tab.texts(css("h2")) == ["No. {number} {house.name}"]
     expect score(tab) == ["0", "{house.par}"]
     expect tab.attribute(css(".stage svg"), "aria-label") == words.describe(house.start)
-    expect tab.texts(css(".about small")) == house.start.parcels.map(words.whereabouts)
+    expect tab.texts(css(".about small"))
+      == house.start.parcels.map(it => words.whereabouts(house.start, it))
     expect tab.texts(css(".about span")) == house.start.parcels.map(it => "{it.item.title()},")
   }
 }

@@ -1,7 +1,8 @@
 // The sentences that tell a player what has happened, and why.
 import ./building { Building }
 import ./house { Address, Color, House }
-import ./parcel { Parcel }
+import ./move { Move }
+import ./parcel { Parcel, Sill, capitalized }
 import ./rope { Pull }
 import ./turn { Turn }
 
@@ -12,14 +13,31 @@ const opening: List<Text> = [
 
 fn color(bay: Int) -> Str { Color.all[bay].label }
 
+fn name(sill: Sill) -> Text { "{color(sill.bay)} {sill.floor}" }
+
+// Where no parcel can leave its column, the floor is enough to tell a window by.
+pub fn window(building: Building, sill: Sill) -> Text {
+  if building.shared.is_empty() { "floor {sill.floor}" } else { name(sill) }
+}
+
+fn at_window(building: Building, sill: Sill) -> Text {
+  "{if building.shared.is_empty() { "on" } else { "at" }} {window(building, sill)}"
+}
+
 // Says where the last parcel went, and then has a line for each pull.
 pub fn report(turn: Turn) -> List<Text> {
   move = turn.route.last() else return opening
   parcel = turn.building.parcels[move.at]
   news = match parcel.place {
     :basket => "{parcel.item.title()} loaded into {color(parcel.bay)}."
-    :window(floor) if parcel.is_delivered() => "{parcel.item.title()} delivered to floor {floor}."
-    :window(floor) => "{parcel.item.title()} left on floor {floor}."
+    :window(floor) => {
+      sill = Sill { bay: parcel.bay, floor }
+      if parcel.is_delivered() {
+        "{parcel.item.title()} delivered to {window(turn.building, sill)}."
+      } else {
+        "{parcel.item.title()} left {at_window(turn.building, sill)}."
+      }
+    }
   }
 
   if turn.building.is_solved() { return [news, "That's everything."] }
@@ -50,28 +68,55 @@ fn why_still(building: Building) -> Text {
 
 pub fn why_refused(building: Building, at: Int) -> Text {
   parcel = building.parcels[at]
-  "{color(parcel.bay)} is on floor {building.baskets[parcel.bay].floor}, so it can't reach the {parcel.item.name}."
+  own = hanging(building, parcel.bay)
+  if building.shared.any(sill => parcel.is_at(sill)) {
+    return "{hanging(building, parcel.bay - 1)} and {own}, so neither can reach the {parcel.item.name}."
+  }
+
+  "{own}, so it can't reach the {parcel.item.name}."
+}
+
+fn hanging(building: Building, bay: Int) -> Text {
+  "{color(bay)} is on floor {building.baskets[bay].floor}"
 }
 
 // Where a parcel is, and where it has to go.
-pub fn whereabouts(parcel: Parcel) -> Text {
+pub fn whereabouts(building: Building, parcel: Parcel) -> Text {
   now = match parcel.place {
     :basket => "In {color(parcel.bay)}"
-    :window(floor) if parcel.is_delivered() => return "Delivered to floor {floor}"
-    :window(floor) => "On floor {floor}"
+    :window(floor) => {
+      sill = Sill { bay: parcel.bay, floor }
+      if parcel.is_delivered() { return "Delivered to {window(building, sill)}" }
+      capitalized(at_window(building, sill))
+    }
   }
 
   home = parcel.home else return "{now}, just a weight"
-  "{now}, wanted on floor {home.floor}"
+  "{now}, wanted {at_window(building, home)}"
 }
 
 pub fn verb(parcel: Parcel) -> Str {
   if parcel.place == :basket { "Unload" } else { "Load" }
 }
 
-pub fn hint(parcel: Parcel, left: Int) -> List<Text> {
+// The basket or the window that a move takes its parcel to, as in "into Green" or "at Green 3".
+pub fn destination(building: Building, move: Move) -> Text {
+  parcel = building.parcels[move.at]
+  bay = building.bay_after(move) else panic("only a move that's allowed is described")
+  if parcel.place != :basket { return "into {color(bay)}" }
+  "at {name(Sill { bay, floor: building.baskets[parcel.bay].floor })}"
+}
+
+// In the street a parcel has only one place to go, which needs no saying.
+pub fn instruction(building: Building, move: Move) -> Text {
+  parcel = building.parcels[move.at]
+  text = "{verb(parcel)} the {parcel.item.name}"
+  if building.shared.is_empty() { text } else { "{text} {destination(building, move)}" }
+}
+
+pub fn hint(building: Building, move: Move, left: Int) -> List<Text> {
   [
-    "{verb(parcel)} the {parcel.item.name}.",
+    "{instruction(building, move)}.",
     "You can finish in {left.with_noun("more transfer", "more transfers")}.",
   ]
 }
@@ -97,6 +142,10 @@ pub fn describe(building: Building) -> Text {
   for bay, basket in building.baskets {
     text.add(" {weighed(building, bay)} is on floor {basket.floor},")
     text.add(" with stops at {basket.lowest} and {basket.highest}.")
+  }
+
+  for sill in building.shared {
+    text.add(" The window {name(sill)} is shared by {color(sill.bay - 1)} and {color(sill.bay)}.")
   }
 
   text

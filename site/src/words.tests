@@ -1,4 +1,5 @@
 import ./first_houses { houses }
+import ./lane_houses
 import ./move { Move }
 
 fn played(number: Int, route: [Int]) -> Turn {
@@ -46,4 +47,55 @@ test "the picture's description has each basket's weight, floor and stops" {
 
 test "the last delivery ends the story" {
   expect report(played(2, [0, 1, 0])) == ["Keys delivered to floor 5.", "That's everything."]
+}
+
+// A negative code crosses: -1 is the first parcel, and -2 the second.
+fn played_in_lane(number: Int, codes: [Int]) -> Turn {
+  var turn = Turn { building: lane_houses.houses[number - 1].start }
+  for code in codes {
+    turn = turn.after(Move.from_code(code)) else panic("the route has a transfer that's refused")
+  }
+
+  turn
+}
+
+test "in the Lane, a window is named by its column too" {
+  route = [0, -1, 0, 0]
+  turns = List.filled_by(5, done => played_in_lane(1, route[..done]))
+  expect turns.map(it => whereabouts(it.building, it.building.parcels[0])) == [
+    "At Yellow 5, wanted at Green 1",
+    "In Yellow, wanted at Green 1",
+    "At Green 3, wanted at Green 1",
+    "In Green, wanted at Green 1",
+    "Delivered to Green 1",
+  ]
+  expect turns[1..].map(it => report(it)[0]) == [
+    "Bread loaded into Yellow.",
+    "Bread left at Green 3.",
+    "Bread loaded into Green.",
+    "Bread delivered to Green 1.",
+  ]
+}
+
+test "a hint in the Lane says which basket or window" {
+  (aboard, ashore) = (played_in_lane(1, [0]).building, played_in_lane(1, [0, -1]).building)
+  expect aboard.moves_of(0).map(move => hint(aboard, move, 3)[0])
+    == ["Unload the bread at Yellow 3.", "Unload the bread at Green 3."]
+  expect ashore.moves_of(0).map(move => hint(ashore, move, 2)[0])
+    == ["Load the bread into Yellow.", "Load the bread into Green."]
+}
+
+test "a refusal names each basket that serves the window" {
+  expect why_refused(played_in_lane(2, [0]).building, 1)
+    == "Violet is on floor 3, so it can't reach the keys."
+  expect why_refused(played_in_lane(2, [1, 0, -1, 1, 0]).building, 1)
+    == "Blue is on floor 5 and Violet is on floor 1, so neither can reach the keys."
+}
+
+test "the picture's description names each shared window" {
+  expect describe(lane_houses.houses[2].start).ends_with(
+    " Violet (3 lb) is on floor 5, with stops at 3 and 5."
+      + " The window Yellow 4 is shared by Red and Yellow."
+      + " The window Green 5 is shared by Yellow and Green."
+  )
 }
