@@ -1,6 +1,9 @@
 // One Rope, Five Baskets. This file puts the page together, and opens its dialogs.
 import icons { Icon }
+import widgets/floating { Placement }
 import widgets/shortcuts
+import widgets/tooltips
+import ./choice { Choice }
 import ./commands { Order }
 import ./game
 import ./help { Help }
@@ -16,7 +19,7 @@ var listener = shortcuts.Listener()
 
 fn obey(order: Order) {
   match order {
-    :transfer(at) => game.transfer(at)
+    :transfer(at) => game.pick(:parcel(at))
     :undo => game.undo()
     :redo => game.redo()
     :restart => game.start_over()
@@ -39,6 +42,8 @@ view Page() {
     <Heading><Menu/></Heading>
     <Scene/>
     <Panel on.open_map={obey(:street)}/>
+    if game.choosing is some(at) { <Choice key={at} at={at}/> }
+    <tooltips.Tooltips placement={Placement { side: :left, align: :center }}/>
     if @overlay == :street { <StreetMap on.close={@overlay = none}/> }
     if @overlay == :help {
       <Help on.close={@overlay = none}><shortcuts.Sheet commands={commands.all}/></Help>

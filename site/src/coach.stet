@@ -2,11 +2,13 @@
 import ./advice { Advice, advise }
 import ./building { Building }
 import ./game
+import ./move { Move }
 import ./saved
 import ./words
 
 // What the transfer that's aimed at would lead to.
-pub live foreseen: Building? = if game.aimed is some(move)
+pub live foreseen: Building? = if game.aimed is some(target)
+    and game.moves_for(target) is [move]
     and not game.is_moving
     and not game.is_won {
   game.turn.after(move)?.building
@@ -21,8 +23,8 @@ live advice: Advice? = if game.question == :hint or saved.progress.warns_of_dead
   none
 }
 
-pub live hinted: Int? = if game.question == :hint and @advice is some(:transfer(move, _)) {
-  move.at
+pub live hinted: Move? = if game.question == :hint and @advice is some(:transfer(move, _)) {
+  move
 } else {
   none
 }

@@ -1,7 +1,7 @@
 // The game that's being played, and the things that a player can do to it.
 import router
 import ./house { Address, LaneNumber, Number }
-import ./move { Move }
+import ./move { Index, Move }
 import ./playback { Playback }
 import ./saved
 import ./sounds
@@ -17,8 +17,21 @@ var motion = Playback(@timeline.turn().building)
 pub type Question = hint | refused(at: Int)
 pub var question: Question? = none
 
-// The transfer that the pointer or the keyboard's focus is on.
-pub var aimed: Move? = none
+// What a player can pick: a parcel, or one of its transfers when it has two.
+pub type Target = parcel(at: Index) | way(Move)
+
+pub fn Target.at(self) -> Index {
+  match self {
+    :parcel(at) => at
+    :way(move) => move.at
+  }
+}
+
+// What the pointer or the keyboard's focus is on.
+pub var aimed: Target? = none
+
+// A parcel with two transfers has been picked, and its menu is open.
+pub var choosing: Index? = none
 
 pub live turn = @timeline.turn()
 pub live building = @turn.building
@@ -58,8 +71,7 @@ fn enter(address: Address) {
   @house = street.house_at(address)
   @timeline = Timeline.resume(@house.start, @saved_route)
   @motion = Playback(@building)
-  @question = none
-  @aimed = none
+  drop_questions()
 }
 
 // A house has one saved game, so a tab that fell behind another would save its own over it.
@@ -69,41 +81,40 @@ task follow_other_tabs {
   if @saved_route == @turn.unfinished_route() { return }
   @timeline.catch_up(@saved_route)
   @motion.rewind_to(@building)
-  @question = none
+  drop_questions()
+}
+
+// The transfers that picking this could mean.
+pub fn moves_for(target: Target) -> List<Move> {
+  match target {
+    :parcel(at) => @building.moves_of(at)
+    :way(move) => @building.moves_of(move.at).filter(other => other == move)
+  }
+}
+
+pub fn pick(target: Target) {
+  if @building.is_solved() { return }
+  match moves_for(target) {
+    [] => {
+      @question = :refused(target.at())
+      sounds.play(:refusal)
+    }
+    [move] => transfer(move)
+    else => @choosing = target.at()
+  }
+}
+
+pub fn stop_choosing() {
+  @choosing = none
   @aimed = none
 }
 
-pub fn transfer(at: Int) {
-  if @building.is_solved() { return }
+fn transfer(move: Move) {
   before = copy @building
-  if not (@building.moves_of(at) is [move] and @timeline.transfer(move)) {
-    @question = :refused(at)
-    sounds.play(:refusal)
-    return
-  }
-
+  if not @timeline.transfer(move) { panic("a move that was listed was refused") }
   @motion.add_transfer(before, @building, @turn.pulls)
   note_change()
-  sounds.play(if @building.parcels[at].is_delivered() { :delivery } else { :lift })
-}
-
-pub fn click_parcel(at: Int, click_count: Int) {
-  match click_count {
-    // Enter and Space click a button too, and every one of those is meant.
-    0 => transfer(at)
-    // The second half of a double click would take the parcel straight out again.
-    2 => {}
-    else => transfer_by_pointer(at)
-  }
-}
-
-action transfer_by_pointer(at: Int) {
-  skip if running for at
-
-  transfer(at)
-
-  // A browser may count each tap of a double tap as a first click.
-  await sleep(350ms)
+  sounds.play(if @building.parcels[move.at].is_delivered() { :delivery } else { :lift })
 }
 
 pub fn undo() {
@@ -123,7 +134,7 @@ pub fn back_up(count: Int) {
   show_jump()
 }
 
-pub fn aim(move: Move?) { @aimed = move }
+pub fn aim(target: Target?) { @aimed = target }
 
 pub fn ask_for_hint() { @question = :hint }
 
@@ -133,9 +144,13 @@ fn show_jump() {
 }
 
 fn note_change() {
-  @question = none
-  @aimed = none
+  drop_questions()
   saved.record(@house.address, @turn)
+}
+
+fn drop_questions() {
+  @question = none
+  stop_choosing()
 }
 
 task animate {

@@ -1,4 +1,6 @@
+import test_tabs { BrowserTab, css, open_tab, role, wait }
 import ./model
+import ./reading { basket_floors, floor_of, offers, play, press_buttons, score }
 import ./search
 
 test "the houses are numbered in order, and their pars rise" {
@@ -46,4 +48,126 @@ test "a parcel changes columns only at a shared window that's level with its bas
       expect aboard.place == :basket and ashore.is_at(beside) and start.shared.has(beside)
     }
   }
+}
+
+fn open_lane(number: Int) -> BrowserTab {
+  tab = open_tab("/?lane={number}")
+  if tab.is_visible("Turn sound off") { tab.click("Turn sound off") }
+  tab.set_frame_rate(4)
+  tab
+}
+
+fn hint(tab: BrowserTab) -> List<Text> {
+  tab.click("Hint")
+  tab.texts(css(".news p"))
+}
+
+test "in house 1, the bread changes baskets at Green 3" with test_tabs {
+  tab = open_lane(1)
+  expect basket_floors(tab) == [5.0, 5.0, 1.0, 2.0, 4.0] and offers(tab) == ["Load"]
+  play(tab, "bread")
+  expect basket_floors(tab) == [5.0, 3.0, 3.0, 2.0, 4.0]
+  expect offers(tab) == ["At Yellow 3", "At Green 3"]
+  expect hint(tab) == ["Unload the bread at Green 3.", "You can finish in 3 more transfers."]
+  expect tab.texts(css("button.hinted")) == ["At Green 3"]
+  press_buttons(tab, ["Unload the bread at Green 3"])
+  expect basket_floors(tab) == [5.0, 3.0, 3.0, 2.0, 4.0]
+  expect offers(tab) == ["Into Yellow", "Into Green"]
+  press_buttons(tab, ["Load the bread into Green"])
+  expect tab.texts(css(".pounds")) == ["2 lb", "4 lb", "6 lb", "4 lb", "1 lb"]
+  expect basket_floors(tab) == [5.0, 5.0, 1.0, 2.0, 4.0] and offers(tab) == ["Unload"]
+  play(tab, "bread")
+  expect tab.is_visible(role(:img, "3 of 3 stars")) and score(tab) == ["4", "4", "4"]
+}
+
+test "the wrong window costs a star there, and nothing in the street's house 1" with test_tabs {
+  tab = open_lane(1)
+  street = `"visits":[[1,{"best":4,"route":[0]}]]`
+  tab.store(:local, "progress", `{STREET,"has_sound":false}`.replace("STREET", street))
+  press_buttons(tab, ["Load the bread", "Unload the bread at Yellow 3"])
+  expect hint(tab) == ["Load the bread into Yellow.", "You can finish in 4 more transfers."]
+  press_buttons(tab, [
+    "Load the bread",
+    "Unload the bread at Green 3",
+    "Load the bread into Green",
+    "Unload the bread",
+  ])
+
+  expect tab.is_visible(role(:img, "2 of 3 stars")) and score(tab) == ["6", "4", "6"]
+  tab.click("Houses")
+  expect tab.texts(css(".total")) == ["1 of 36 stars", "2 of 24 stars"]
+  expect (tab.stored(:local, "progress") else "").contains(street)
+  tab.visit("/?house=1")
+  expect score(tab) == ["1", "2", "4"]
+}
+
+test "in house 2, loading the dog first is a dead end" with test_tabs {
+  tab = open_lane(2)
+  play(tab, "dog keys")
+  expect basket_floors(tab) == [5.0, 5.0, 4.0, 3.0, 3.0] and tab.is_visible("Back up 1")
+  expect tab.texts(css(".news p")) == ["Violet is on floor 3, so it can't reach the keys."]
+}
+
+fn both_at_violet_3() -> BrowserTab {
+  tab = open_lane(2)
+  play(tab, "keys dog")
+  press_buttons(tab, ["Unload the dog at Violet 3", "Unload the keys"])
+  tab
+}
+
+test "the dog and the keys meet at Violet 3, and then swap baskets" with test_tabs {
+  tab = both_at_violet_3()
+  expect basket_floors(tab) == [5.0, 5.0, 4.0, 3.0, 3.0]
+  expect offers(tab) == ["Into Blue", "Into Violet", "Into Blue", "Into Violet"]
+  expect floor_of(tab, ".parcel.keys") == 3.0 and tab.count(css(".happy")) == 0
+  expect hint(tab) == ["Load the keys into Blue.", "You can finish in 4 more transfers."]
+  press_buttons(tab, [
+    "Load the keys into Blue",
+    "Unload the keys at Blue 3",
+    "Load the dog into Violet",
+  ])
+
+  expect basket_floors(tab) == [5.0, 5.0, 4.0, 5.0, 1.0]
+  play(tab, "dog")
+  expect tab.is_visible(role(:img, "3 of 3 stars")) and score(tab) == ["8", "8", "8"]
+}
+
+test "a reload, a second tab, Undo and Redo keep the way that the dog went" with test_tabs {
+  first = both_at_violet_3()
+  watching = open_lane(2)
+  press_buttons(first, ["Load the dog into Violet"])
+  expect basket_floors(first) == [5.0, 5.0, 4.0, 5.0, 1.0] and first.is_visible("Back up 1")
+  play(first, "keys")
+  expect first.texts(css(".news p"))
+    == ["Blue is on floor 5 and Violet is on floor 1, so neither can reach the keys."]
+
+  first.reload()
+  for tab in [first, watching, open_lane(2)] {
+    expect score(tab) == ["5", "8"] and tab.texts(css(".tint-violet .pounds")) == ["10 lb"]
+  }
+
+  tab = [first, watching][each(0, 1)]
+  tab.click("Undo")
+  expect tab.texts(css(".about small"))[0] == "At Violet 3, wanted at Violet 1"
+  tab.click("Redo")
+  expect tab.texts(css(".about small"))[0] == "In Violet, wanted at Violet 1"
+}
+
+test "the hints alone solve the Lane's hardest house in par" with test_tabs {
+  set_time_limit(120s)
+  tab = open_lane(8)
+  for _ in 0..22 {
+    tab.click("Hint")
+    tab.click(css("button.hinted"))
+    wait(500ms)
+  }
+
+  wait(5s)
+  expect tab.is_visible(role(:img, "3 of 3 stars")) and score(tab) == ["22", "22", "22"]
+}
+
+test "in the street, Red isn't offered the window of Yellow's beside it" with test_tabs {
+  tab = open_tab("/?house=12")
+  play(tab, "keys")
+  expect offers(tab)[0] == "Unload" and offers(tab).size == 6 and score(tab) == ["1", "20"]
 }

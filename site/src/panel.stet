@@ -1,10 +1,12 @@
 // The words and the controls beside the picture.
 import icons { Icon }
 import ./coach
-import ./game
+import ./game { Target }
 import ./house { Color }
 import ./item_art { ItemIcon }
-import ./parcel { Parcel }
+import ./move { Move }
+import ./parcel { Parcel, capitalized }
+import ./pointer
 import ./saved
 import ./stars { Stars }
 import ./words
@@ -92,9 +94,14 @@ view Victory(on.open_map) {
   </div>
 }
 
-// A parcel that's out of reach can still be pressed, and the answer says why it won't move.
+// A parcel has one button, or one for each of its transfers if it has two.
 view ParcelRow(at: Int, parcel: Parcel) {
-  live is_ready = not game.building.moves_of(at).is_empty()
+  live moves = game.building.moves_of(at)
+  live targets: List<Target> = if @moves.size > 1 {
+    @moves.map(move => Target.way(move))
+  } else {
+    [:parcel(at)]
+  }
 
   <li class="tint-{Color.all[parcel.bay].name}" class.delivered={parcel.is_delivered()}>
     <span class="tile"><ItemIcon item={parcel.item}/></span>
@@ -103,19 +110,44 @@ view ParcelRow(at: Int, parcel: Parcel) {
       <small>{words.whereabouts(game.building, parcel)}</small>
     </div>
     <kbd aria-hidden="true">"{at + 1}"</kbd>
-    <button
-      class.hinted={coach.hinted == at}
-      class.out-of-reach={not @is_ready}
-      aria-label="{words.verb(parcel)} the {parcel.item.name}"
-      on.click={game.click_parcel(at, event.click_count)}
-      // Enter clicks again and again while it's held down.
-      on.keydown.enter={if event.repeat { event.prevent_default() }}
-      on.pointermove={game.aim(game.building.moves_of(at).first())}
-      on.pointerleave={game.aim(none)}
-      on.focus={game.aim(game.building.moves_of(at).first())}
-      on.blur={game.aim(none)}
-    >
-      {words.verb(parcel)}
-    </button>
+    // This keeps the focus when the second of two buttons goes.
+    <div class="ways" class.has-room-for-two={not game.building.shared.is_empty()} tabindex="-1">
+      for i, target in @targets key i { <TransferButton target={target} parcel={parcel}/> }
+    </div>
   </li>
+}
+
+// A parcel that's out of reach can still be pressed, and the answer says why it won't move.
+view TransferButton(target: Target, parcel: Parcel) {
+  live move = game.moves_for(target).first()
+  live way: Move? = if target is :way(_) { @move } else { none }
+  live bay =
+    (if @move is some(move) { game.building.bay_after(move) } else { none }) else parcel.bay
+
+  <button
+    class="tint-{Color.all[@bay].name}"
+    class.hinted={@move is not none and coach.hinted == @move}
+    class.out-of-reach={@move is none}
+    aria-label={
+      if @way is some(way) {
+        words.instruction(game.building, way)
+      } else {
+        "{words.verb(parcel)} the {parcel.item.name}"
+      }
+    }
+    data-tip={@way.map(it => words.forecast(game.building, it))}
+    on.click={pointer.click(target, event.click_count)}
+    // Enter clicks again and again while it's held down.
+    on.keydown.enter={if event.repeat { event.prevent_default() }}
+    on.pointermove={game.aim(target)}
+    on.pointerleave={game.aim(none)}
+    on.focus={game.aim(target)}
+    on.blur={game.aim(none)}
+  >
+    if @way is some(way) {
+      {capitalized(words.destination(game.building, way))}
+    } else {
+      {words.verb(parcel)}
+    }
+  </button>
 }

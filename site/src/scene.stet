@@ -3,6 +3,7 @@ import ./cargo { Cargo, Neighbor }
 import ./coach
 import ./game
 import ./layout
+import ./pointer
 import ./rigging
 import ./scenery
 import ./words
@@ -57,12 +58,12 @@ view Parcels() {
       at={at}
       spot={spot}
       is_ready={not game.building.moves_of(at).is_empty() and not game.building.is_solved()}
-      is_hinted={coach.hinted == at}
-      on.click={game.click_parcel(at, event.click_count)}
+      is_hinted={coach.hinted?.at == at}
+      on.click={pointer.click(:parcel(at), event.click_count)}
       on.pointerleave={game.aim(none)}
       // With these two, a parcel keeps the pointer, so dragging it to its basket ends in a click.
       on.pointerdown={}
-      on.pointermove={game.aim(game.building.moves_of(at).first())}
+      on.pointermove={game.aim(:parcel(at))}
     />
   }
 }

@@ -114,6 +114,21 @@ pub fn instruction(building: Building, move: Move) -> Text {
   if building.shared.is_empty() { text } else { "{text} {destination(building, move)}" }
 }
 
+// Where the baskets would go, as the picture shows it in outline.
+pub fn forecast(building: Building, move: Move) -> Text {
+  next = building.after(move) else panic("only a move that's allowed is described")
+  var changes = List<Text>()
+  for bay, basket in next.building.baskets {
+    from = building.baskets[bay].floor
+    if basket.floor == from { continue }
+    changes.push(
+      "{color(bay)} {if basket.floor < from { "sinks" } else { "rises" }} to {basket.floor}"
+    )
+  }
+
+  if changes.is_empty() { "No basket moves." } else { "{changes.join(", ")}." }
+}
+
 pub fn hint(building: Building, move: Move, left: Int) -> List<Text> {
   [
     "{instruction(building, move)}.",
