@@ -37,18 +37,54 @@ pub fn advise(timeline: Timeline) -> Advice? {
     return :transfer(move, route.size)
   }
 
-  for count in 1..=timeline.turn().route.size {
-    if search.shortest_route(timeline.earlier(count).building) is not none {
-      return :back_up(count)
-    }
+  // A dead end only leads to others, so a few searches find where it began, however long ago.
+  played = timeline.turn().route.size
+  count = 1 + played.partition_point(fewer => is_dead_end(timeline.earlier(fewer + 1).building))
+  if count > played {
+    // The last position that was tried is the start.
+    prove timeline.without_last(played) == timeline.start
+
+    // So only a house that has no solution gets this far.
+    prove not can_be_won(timeline.start)
+    panic("every house can be solved from its start")
   }
 
-  // The last position that was tried is the start.
-  prove timeline.without_last(now.route.size) == timeline.start
+  prove every fewer in 0..count {
+    timeline.without_last(fewer) is some(building) and not can_be_won(building)
+  } by {
+    stays_lost(timeline.start, now.route, played - count + 1, played - fewer)
+  }
 
-  // So only a house that has no solution gets this far.
-  prove not can_be_won(timeline.start)
-  panic("every house can be solved from its start")
+  :back_up(count)
+}
+
+fn is_dead_end(building: Building) -> Bool {
+  claim result == not can_be_won(building)
+
+  search.shortest_route(building) is none
+}
+
+// Once a route has reached a position that can't be won, nor can any that's further along it.
+proof fn stays_lost(start: Building, route: [Move], lost: Int, later: Int) {
+  require 0 <= lost <= later <= route.size
+  require start.played(route[..lost]) is some(building) and not can_be_won(building)
+  claim if start.played(route[..later]) is some(building) { not can_be_won(building) }
+
+  if later > lost {
+    stays_lost(start, route, lost, later - 1)
+    if start.played(route[..later - 1]) is some(before) { leads_back(before, route[later - 1]) }
+  }
+}
+
+// A win from where a transfer leads makes a win from before it.
+proof fn leads_back(start: Building, move: Move) {
+  claim if start.after(move) is some(next) and can_be_won(next.building) { can_be_won(start) }
+
+  prove every rest: List<Move> {
+    if start.after(move) is some(next) { wins(start, [move] + rest) == wins(next.building, rest) }
+  } by {
+    starts_with(start, move, rest)
+  }
 }
 
 // The rest of a shortest win is a shortest win from where its first transfer leads.

@@ -75,3 +75,32 @@ test "so it is in the Lane" {
   set_time_limit(120s)
   expect_model_to_agree(lane_houses.houses[each(0..8)].start)
 }
+
+// Goes straight to the dead end from which there's most to search, and then marks time there.
+fn deep_dead_end(start: Building, depth: Int) -> List<Move> {
+  distances = model.distances(start)
+  var worst = List<Move>(), most = 0
+  for position in search.explore(start, _ => false) {
+    if distances.has(model.state_of(position.building)) { continue }
+    size = search.explore(position.building, _ => false).size
+    if size > most { (worst, most) = (position.route, size) }
+  }
+
+  var timeline = Timeline.resume(start, worst)
+  for _ in 0..depth - 1 {
+    now = timeline.turn().building
+    move = now.moves().max_by(move => {
+      next = now.after(move) else panic("a move that was listed was refused")
+      next.pulls.is_empty()
+    }) else panic("there's always a parcel in reach")
+
+    _ = timeline.transfer(move)
+  }
+
+  timeline.turn().route
+}
+
+test "the way back is found from any depth of a dead end" {
+  (start, depth) = (lane_houses.houses[each(1, 3, 4)].start, each(1, 2, 3, 64, 200))
+  expect advise(Timeline.resume(start, deep_dead_end(start, depth))) == some(:back_up(depth))
+}
