@@ -131,17 +131,17 @@ test "parcels and neighbors are drawn in their own bays, with the right weights"
   tab = open_tab("/?house=5")
 
   // Yellow's windows are centered at x = 268, and its basket at 351. Blue's are 344 to the right.
-  expect position(tab, ".parcel.cheese").0 == 286.0 and position(tab, ".parcel.fish").0 == 250.0
-  expect position(tab, ".parcel.brick").0 == 630.0
+  expect position(tab, ".parcel.cheese").0 == 288.0 and position(tab, ".parcel.fish").0 == 248.0
+  expect position(tab, ".parcel.brick").0 == 632.0
   expect position(tab, ".wants-cheese").0 == 268.0 and floor_of(tab, ".wants-cheese") == 1.0
   expect position(tab, ".wants-fish").0 == 268.0 and floor_of(tab, ".wants-fish") == 2.0
-  expect tab.count(css(".neighbor")) == 2 and tab.texts(css(".weight")) == ["3", "2", "4"]
+  expect tab.count(css(".neighbor")) == 2 and tab.texts(css(".weight")) == ["3 lb", "2 lb", "4 lb"]
   expect tab.count(css(".wants-fish .art-fish")) == 1
     and tab.count(css(".parcel.fish .art-fish")) == 1
   expect tab.count(css(".happy")) == 0
   expect tab.texts(css(".about small"))[2] == "On floor 5, just a weight"
   play(tab, "fish")
-  expect position(tab, ".parcel.fish").0 == 334.0
+  expect position(tab, ".parcel.fish").0 == 351.0
   expect floor_of(tab, ".parcel.fish") == basket_floors(tab)[1]
 }
 

@@ -1,38 +1,44 @@
 // The parcels as they're drawn in the picture, and the neighbors who are waiting for them.
 import math { pi }
 import ./item_art { ItemArt }
-import ./layout
-import ./parcel { Parcel, Sill }
+import ./layout { parcel_height, parcel_width }
+import ./parcel { Item, Sill }
 import ./pose { Spot }
 
 // A parcel crosses from the sill to the basket in a small hop.
-fn placement(parcels: [Parcel], at: Int, spot: Spot) -> Text {
-  (bay, side) = (parcels[at].bay, layout.side(parcels, at))
-  is_alone = parcels.count(other => other.bay == bay) == 1
-  on_sill = layout.window_x(bay) + 18.0 * side
-  in_basket = layout.basket_x(bay) + (if is_alone { 0.0 } else { 17.0 * side })
+fn placement(spot: Spot) -> Text {
   hop = if 0.0 < spot.aboard < 1.0 { 24.0 * (pi * spot.aboard).sin() } else { 0.0 }
-  "translate({on_sill + (in_basket - on_sill) * spot.aboard} {layout.sill_y(spot.floor) - hop})"
+  "translate({spot.slot.x} {layout.sill_y(spot.floor) - spot.slot.lift - hop})"
 }
 
-pub view Cargo(parcels: [Parcel], at: Int, spot: Spot, is_ready: Bool, is_hinted: Bool, ...g) {
-  live item = parcels[at].item
+pub view Cargo(item: Item, spot: Spot, is_ready: Bool, is_hinted: Bool, ...g) {
+  live is_in_pile = spot.slot.scale < 1.0
 
   <g
-    class="parcel {@item.name}"
+    class="parcel {item.name}"
     role="presentation"
     class.ready={is_ready}
-    transform={placement(parcels, at, spot)}
+    class.singled-out={is_hinted}
+    transform={placement(spot)}
     ...
   >
-    // A parcel is small for a finger, so it takes presses from a taller area.
-    <rect class="reach" x="-22" y="-74" width="44" height="96"/>
-    <circle class="halo" cy="-19" r="27"/>
-    <g class="body"><ItemArt item={@item}/></g>
-    <circle class="badge-disc" cx="9" cy="-47" r="11.5"/>
-    <text class="weight" x="9" y="-41">"{@item.pounds}"</text>
-    if is_hinted {
-      <path class="pointer" d="M0 -58 L-17 -78 H-7 V-96 H7 V-78 H17 Z"/>
+    <g transform="scale({spot.slot.scale})">
+      // A parcel is small for a finger, so it takes presses from a taller area if there's room.
+      <rect
+        class="reach"
+        x={-parcel_width / 2.0}
+        y={if @is_in_pile { -parcel_height } else { -84.0 + 10.0 * spot.aboard }}
+        width={parcel_width}
+        height={if @is_in_pile { parcel_height } else { 96.0 }}
+      />
+      <circle class="halo" cy="-20" r="23"/>
+      <g class="body"><ItemArt item={item}/></g>
+      <path class="weight-tag" d="M-16 -63 H16 L19 -44 H-19 Z"/>
+      <text class="weight" y="-47.5">"{item.pounds}"<tspan>" lb"</tspan></text>
+    </g>
+    // In a pile the arrow would hide the parcel above.
+    if is_hinted and not @is_in_pile {
+      <path class="pointer" d="M0 -65 L-17 -83 H-7 V-98 H7 V-83 H17 Z"/>
     }
   </g>
 }
@@ -45,32 +51,26 @@ table Look | skin: Literal | hair: Literal | shirt: Literal {
   mustache | "#dfa878"     | "#4a3528"     | "#6f9445"
 }
 
-// The neighbor stands to one side of the window, and leaves the other for the parcel.
-pub view Neighbor(parcels: [Parcel], at: Int, home: Sill, variety: Int, is_happy: Bool) {
-  live side = layout.side(parcels, at)
-  live item = parcels[at].item
-
+// The neighbor and the wish keep to the left of the window, and leave the right for parcels.
+pub view Neighbor(item: Item, home: Sill, variety: Int, is_happy: Bool) {
   <g
-    class="neighbor wants-{@item.name}"
+    class="neighbor wants-{item.name}"
     class.happy={is_happy}
     transform="translate({layout.window_x(home.bay)} {layout.sill_y(F64(home.floor))})"
   >
     <rect class="lamplight" x="-37" y="-71" width="74" height="71" rx="2"/>
-    <g transform="translate({-18.0 * @side} 0)">
+    <g transform="translate(-21 0)">
       <Person look={Look.all[variety % Look.all.size]} is_happy={is_happy}/>
       if is_happy {
         <path class="heart" d="M0 -55 C-16 -65 -8 -77 0 -70 C8 -77 16 -65 0 -55 Z"/>
+      } else {
+        <g class="wish">
+          <circle class="bubble" cx="-16" cy="-47" r="3.5"/>
+          <rect class="bubble" x="-24" y="-90" width="43" height="38" rx="16"/>
+          <g transform="translate(-2.5 -58) scale(0.7)"><ItemArt item={item}/></g>
+        </g>
       }
     </g>
-    if not is_happy {
-      <g transform="translate({17.0 * @side} -66)">
-        <g class="wish">
-          <circle class="bubble" cx={-15.0 * @side} cy="24" r="3.5"/>
-          <rect class="bubble" x="-23" y="-20" width="46" height="40" rx="17"/>
-          <g transform="translate(0 12) scale(0.72)"><ItemArt item={@item}/></g>
-        </g>
-      </g>
-    }
   </g>
 }
 

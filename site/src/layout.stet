@@ -43,7 +43,49 @@ pub fn rope_before(floors: [F64], bay: Int) -> F64 {
   floors[..bay].sum(floor => -2.0 * floor * floor_height)
 }
 
-// Two parcels can share a bay, so each keeps to its own side: 1 for the right, and -1 for the left.
-pub fn side(parcels: [Parcel], at: Int) -> F64 {
-  if parcels[..at].any(other => other.bay == parcels[at].bay) { -1.0 } else { 1.0 }
+// The room that a parcel takes at full size, with its weight above it.
+pub const parcel_width = 40.0
+pub const parcel_height = 64.0
+
+// A pile any higher than this would reach the sill above.
+const pile_height = 92.0
+
+// Where a parcel stands, how far that is above the sill or the basket's rim, and how big it's
+// drawn.
+pub data Slot { x: F64, lift: F64, scale: F64 }
+
+// Parcels that are together stand in rows, from the right, and shrink as far as they must to fit. A
+// window or a basket is two parcels wide, and a neighbor has the left half of a window.
+pub fn slot(parcels: [Parcel], at: Int) -> Slot {
+  parcel = parcels[at]
+  count = parcels.count(other => are_together(other, parcel))
+  turn = parcels[..at].count(other => are_together(other, parcel))
+  has_neighbor = parcels.any(other => other.home is some(home) and parcel.is_at(home))
+  room = if has_neighbor { 1.0 } else { 2.0 }
+
+  var columns = 1
+  for more in 2..=count {
+    if fit(count, more, room) > fit(count, columns, room) { columns = more }
+  }
+
+  scale = fit(count, columns, room)
+  right = if parcel.place == :basket {
+    basket_x(parcel.bay) + F64(columns) * scale * parcel_width / 2.0
+  } else {
+    window_x(parcel.bay) + parcel_width
+  }
+
+  Slot {
+    x: right - (F64(turn % columns) + 0.5) * scale * parcel_width,
+    lift: F64(turn / columns) * scale * parcel_height,
+    scale,
+  }
+}
+
+fn are_together(a: Parcel, b: Parcel) -> Bool { a.bay == b.bay and a.place == b.place }
+
+// The scale at which so many parcels fit in so many columns. `room` is measured in parcels.
+fn fit(count: Int, columns: Int, room: F64) -> F64 {
+  rows = F64(count.ceil_div(columns))
+  min(1.0, min(room / F64(columns), pile_height / (rows * parcel_height)))
 }

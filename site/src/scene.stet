@@ -42,8 +42,7 @@ view Neighbors() {
   for at, parcel in game.building.parcels key at {
     home = parcel.home else continue
     <Neighbor
-      parcels={game.building.parcels}
-      at={at}
+      item={parcel.item}
       home={home}
       variety={game.house.number() + at}
       is_happy={parcel.is_delivered()}
@@ -54,8 +53,7 @@ view Neighbors() {
 view Parcels() {
   for at, spot in game.pose.spots key at {
     <Cargo
-      parcels={game.building.parcels}
-      at={at}
+      item={game.building.parcels[at].item}
       spot={spot}
       is_ready={not game.building.moves_of(at).is_empty() and not game.building.is_solved()}
       is_hinted={coach.hinted?.at == at}
