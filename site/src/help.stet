@@ -30,6 +30,12 @@ pub view Help(on.close, children: view()) {
         <b>"Height is your only fuel. "</b>
         "Nothing rises unless something heavier sinks, so you can run out. Undo costs nothing."
       </li>
+      <li>
+        <b>"In the Lane, some windows are shared. "</b>
+        "They have two colors, and a sill that points both ways. The baskets on both sides reach them, "
+        "so a parcel can change columns there. When it has two ways to go, you choose. Green 3 is the "
+        "third-floor window on Green's left, and a neighbor who waits there won't settle for Yellow 3."
+      </li>
     </ol>
     <p>
       "Point at a parcel to see where the baskets would go. Par is the fewest transfers possible, and "

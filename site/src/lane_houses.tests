@@ -1,6 +1,6 @@
 import test_tabs { BrowserTab, css, open_tab, role, wait }
 import ./model
-import ./reading { basket_floors, floor_of, offers, play, press_buttons, score }
+import ./reading { basket_floors, floor_of, offers, play, position, press_buttons, score }
 import ./search
 
 test "the houses are numbered in order, and their pars rise" {
@@ -35,8 +35,8 @@ test "house 4 is won by moving mere weights to other columns, since its one erra
 
 test "a parcel changes columns only at a shared window that's level with its basket" {
   start = houses[each(0..8)].start
-  for position in search.explore(start, _ => false) {
-    before = position.building
+  for reached in search.explore(start, _ => false) {
+    before = reached.building
     for move in model.any_moves(start) {
       after = before.after(move)?.building else continue
       (was, now) = (before.parcels[move.at], after.parcels[move.at])
@@ -170,4 +170,19 @@ test "in the street, Red isn't offered the window of Yellow's beside it" with te
   tab = open_tab("/?house=12")
   play(tab, "keys")
   expect offers(tab)[0] == "Unload" and offers(tab).size == 6 and score(tab) == ["1", "20"]
+}
+
+test "a shared window is drawn in its place, in both baskets' colors" with test_tabs {
+  tab = open_lane(2)
+
+  // Violet's windows are centered at x = 784, and Blue's at 612.
+  expect tab.count(css(".shared-window")) == 1 and position(tab, ".shared-window").0 == 784.0
+  expect floor_of(tab, ".shared-window") == 3.0
+  expect tab.attribute(css(".shared-window .tint-blue"), "transform") == "scale(-1 1)"
+  expect tab.attribute(css(".shared-window .tint-violet"), "transform") == "scale(1 1)"
+  expect position(tab, ".wants-keys").0 == 612.0 and position(tab, ".wants-dog").0 == 784.0
+  tab.press("?")
+  expect tab.is_visible("In the Lane, some windows are shared.")
+  expect open_lane(8).count(css(".shared-window")) == 3
+  expect open_tab("/?house=12").count(css(".shared-window")) == 0
 }

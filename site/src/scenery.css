@@ -15,6 +15,9 @@
 .curtain { fill: #fff; opacity: 0.2 }
 .gleam { fill: none; stroke: #fff; stroke-width: 3; stroke-linecap: round; opacity: 0.14 }
 
+.half { fill: var(--tint); stroke: #3a2923; stroke-width: 2; stroke-linejoin: round }
+.chevrons { fill: none; stroke: #fff; stroke-width: 2.5; stroke-linecap: round }
+
 .plaque { fill: #24466e; stroke: #fbf1de; stroke-width: 2.5 }
 .floor-number, .sign { fill: #fff; font-size: 23px; font-weight: 700; text-anchor: middle }
 .sign { font-family: var(--font-heading); font-size: 25px }

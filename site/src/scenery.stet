@@ -1,6 +1,7 @@
 // The parts of the picture that play doesn't change: the town, the wall, the windows and the sign.
 import ./house { Color, House }
 import ./layout { sill_y, wall_width }
+import ./parcel { Sill }
 
 // The town runs on past the edges of the view box, to fill a window of any shape.
 pub view Town() {
@@ -46,6 +47,7 @@ pub view Facade(house: House) {
       }
     </g>
   }
+  for sill in house.start.shared key (sill.bay, sill.floor) { <SharedWindow sill={sill}/> }
   <Sign friction={house.start.friction}/>
 }
 
@@ -64,6 +66,22 @@ view Casement(variety: Int) {
   }
   <rect class="sill" x="-45" width="90" height="7" rx="2"/>
   <rect class="shade" x="-43" y="7" width="86" height="4"/>
+}
+
+// Each half has the color of the basket on that side, and the sill is an arrow that points at both.
+view SharedWindow(sill: Sill) {
+  <g
+    class="shared-window"
+    transform="translate({layout.window_x(sill.bay)} {sill_y(F64(sill.floor))})"
+  >
+    for (bay, facing) in [(sill.bay - 1, -1), (sill.bay, 1)] key bay {
+      <g class="half tint-{Color.all[bay].name}" transform="scale({facing} 1)">
+        <path d="M0 -82 H45 V0 H36 V-71 H0 Z"/>
+        <path d="M0 -1 H33 V-9 L52 6 L33 21 V13 H0 Z"/>
+        <path class="chevrons" d="M9 2 l5 4 l-5 4 M20 2 l5 4 l-5 4 M31 2 l5 4 l-5 4"/>
+      </g>
+    }
+  </g>
 }
 
 view Sign(friction: Int) {
