@@ -18,6 +18,7 @@ li { display: flex; align-items: center; gap: 0.7rem; margin: 0 }
 .tile { flex: none; width: 2.6rem; padding: 0.1rem; border-radius: 0.5rem; border-bottom: 3px solid var(--tint); background: color-mix(in srgb, var(--tint) 20%, #fffaf0) }
 .about { flex: 1; display: grid; line-height: 1.25 }
 .about small { color: var(--muted-foreground); font-size: 0.85rem; text-wrap: balance }
+.wanted { display: none }
 .delivered small { color: light-dark(#1d7535, #7fd694); font-weight: 600 }
 .ways { flex: none; display: grid; gap: 0.15rem; width: 5.2rem }
 li button { border: 2px solid var(--tint) }
@@ -25,6 +26,7 @@ li button { border: 2px solid var(--tint) }
 /* One button takes the room of two, so that nothing slides under the second half of a double click. */
 .has-room-for-two { width: 6.2rem; height: 3.7rem; grid-auto-rows: minmax(0, 1fr) }
 .has-room-for-two button { min-height: 0; padding: 0; font-size: 0.85rem }
+.has-room-for-two :only-child { margin-block: 0.7rem }
 
 li button.out-of-reach { border: 1px dashed var(--border); background: none; box-shadow: none; color: var(--muted-foreground); cursor: not-allowed }
 li button.hinted { background: #ffd95e; color: #2b1d1a }
@@ -58,8 +60,10 @@ h3 { margin: 0; font-size: 1.4rem }
   .has-room-for-two { height: 4.65rem }
   .has-room-for-two button { font-size: 0.75rem }
   li button:only-child::after { content: ""; position: absolute; inset: 0 }
+  .about { flex: none }
   .about span, .about small { position: absolute; width: 1px; height: 1px; overflow: hidden; clip-path: inset(50%) }
   .delivered b::after { content: " ✓"; color: light-dark(#1d7535, #7fd694) }
+  .wanted { display: block; flex: 1; font-size: 0.72rem; line-height: 1.15; text-align: center }
   kbd { display: none }
   .victory { padding: 0.7rem }
 }

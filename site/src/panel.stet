@@ -109,6 +109,7 @@ view ParcelRow(at: Int, parcel: Parcel) {
       <b><span>"{parcel.item.title()}, "</span>"{parcel.item.pounds} lb"</b>
       <small>{words.whereabouts(game.building, parcel)}</small>
     </div>
+    <small class="wanted" aria-hidden="true">{words.wanted(game.building, parcel)}</small>
     <kbd aria-hidden="true">"{at + 1}"</kbd>
     // This keeps the focus when the second of two buttons goes.
     <div class="ways" class.has-room-for-two={not game.building.shared.is_empty()} tabindex="-1">

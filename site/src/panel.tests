@@ -121,3 +121,20 @@ test "on a phone, the biggest house and its buttons fit the screen together" {
   box = tab.bounding_box("Hint")
   expect box.y + box.height <= 760.0
 }
+
+test "a phone's list says where each parcel is wanted" {
+  (address, wanted) = each(
+    ("/?house=12", "to floor 4, to floor 2, to floor 3, to floor 2, to floor 2, a weight"),
+    ("/?lane=8", "to Red 1, to Blue 3, to Violet 3, a weight"),
+  )
+
+  tab = open_tab(address)
+  expect not tab.is_visible(css(".wanted", text: "a weight"))
+  tab.resize(each(320, 375), 760)
+  expect tab.is_visible(css(".wanted", text: "a weight"))
+  expect tab.texts(css(".wanted")).join(", ") == wanted
+  expect tab.bounding_boxes(css(".wanted")).all(box => box.width > 20.0 and box.height > 10.0)
+  expect not tab.overflows_horizontally(css("html"))
+  box = tab.bounding_box("Hint")
+  expect box.y + box.height <= 760.0
+}

@@ -16,7 +16,7 @@ fn color(bay: Int) -> Str { Color.all[bay].label }
 fn name(sill: Sill) -> Text { "{color(sill.bay)} {sill.floor}" }
 
 // Where no parcel can leave its column, the floor is enough to tell a window by.
-pub fn window(building: Building, sill: Sill) -> Text {
+fn window(building: Building, sill: Sill) -> Text {
   if building.shared.is_empty() { "floor {sill.floor}" } else { name(sill) }
 }
 
@@ -93,6 +93,11 @@ pub fn whereabouts(building: Building, parcel: Parcel) -> Text {
 
   home = parcel.home else return "{now}, just a weight"
   "{now}, wanted {at_window(building, home)}"
+}
+
+// Just where it has to go, for a narrow screen.
+pub fn wanted(building: Building, parcel: Parcel) -> Text {
+  if parcel.home is some(home) { "to {window(building, home)}" } else { "a weight" }
 }
 
 pub fn verb(parcel: Parcel) -> Str {
