@@ -8,6 +8,7 @@ import ./commands { Order }
 import ./game
 import ./help { Help }
 import ./panel { Heading, Panel }
+import ./pointer
 import ./saved
 import ./scene { Scene }
 import ./street_map { StreetMap }
@@ -38,7 +39,11 @@ fn hear_key(key: KeyEvent) {
 }
 
 view Page() {
-  <main on.keydown={hear_key(event)}>
+  <main
+    on.keydown={hear_key(event)}
+    on.pointerup={pointer.release()}
+    on.pointercancel={pointer.release()}
+  >
     <Heading><Menu/></Heading>
     <Scene/>
     <Panel on.open_map={obey(:street)}/>

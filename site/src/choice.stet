@@ -30,6 +30,8 @@ view Way(move: Move) {
   <menus.MenuItem
     class="way tint-{Color.all[bay].name}"
     on.click={pointer.click(:way(move), if value == :key { 0 } else { 1 })}
+    on.pointerdown={pointer.press(:way(move), event.touch)}
+    on.contextmenu={if pointer.is_touching() { event.prevent_default() }}
     on.pointerenter={game.aim(:way(move))}
     on.focus={game.aim(:way(move))}
   >

@@ -1,13 +1,20 @@
 // The help that a player gets: the forecast, the hint, the warning of a dead end and the news.
 import ./advice { Advice, advise }
 import ./building { Building }
-import ./game
+import ./game { Target }
 import ./move { Move }
 import ./saved
 import ./words
 
+// A forecast that was asked for stays after the finger has lifted.
+live previewed: Target? = if game.aimed is none and game.question is some(:forecast(target)) {
+  target
+} else {
+  game.aimed
+}
+
 // What the transfer that's aimed at would lead to.
-pub live foreseen: Building? = if game.aimed is some(target)
+pub live foreseen: Building? = if @previewed is some(target)
     and game.moves_for(target) is [move]
     and not game.is_moving
     and not game.is_won {
@@ -37,6 +44,7 @@ pub live steps_back: Int? = if not game.is_moving and @advice is some(:back_up(c
 
 pub live news: List<Text> = match (game.question, @advice) {
   (some(:refused(at)), _) => [words.why_refused(game.building, at)]
+  (some(:forecast(target)), _) => words.preview(game.building, game.moves_for(target))
   (some(:hint), some(:transfer(move, left))) => words.hint(game.building, move, left)
   else => words.report(game.turn)
 }

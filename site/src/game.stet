@@ -14,7 +14,7 @@ pub var timeline = Timeline.resume(@house.start, @saved_route)
 var motion = Playback(@timeline.turn().building)
 
 // The player asked for something that changed nothing, and the answer shows until the next change.
-pub type Question = hint | refused(at: Int)
+pub type Question = hint | refused(at: Int) | forecast(Target)
 pub var question: Question? = none
 
 // What a player can pick: a parcel, or one of its transfers when it has two.
@@ -137,6 +137,12 @@ pub fn back_up(count: Int) {
 pub fn aim(target: Target?) { @aimed = target }
 
 pub fn ask_for_hint() { @question = :hint }
+
+pub fn ask_for_forecast(target: Target) {
+  if @building.is_solved() { return }
+  @aimed = none
+  @question = if moves_for(target).is_empty() { :refused(target.at()) } else { :forecast(target) }
+}
 
 fn show_jump() {
   @motion.rewind_to(@building)

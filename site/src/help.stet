@@ -38,8 +38,12 @@ pub view Help(on.close, children: view()) {
       </li>
     </ol>
     <p>
-      "Point at a parcel to see where the baskets would go. Par is the fewest transfers possible, and "
-      "earns three stars. Up to half as many again, rounded up, earns two."
+      "Point at a parcel to see where the baskets would go. On a touch screen, touch and hold it or its "
+      "button, which makes no transfer."
+    </p>
+    <p>
+      "Par is the fewest transfers possible, and earns three stars. Up to half as many again, rounded "
+      "up, earns two."
     </p>
     <div class="keys">
       <h3>"Keys"</h3>

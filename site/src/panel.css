@@ -14,6 +14,10 @@ dt { color: var(--muted-foreground); font-size: 0.9rem }
 dd { font-size: 1.45rem; font-weight: 700; font-variant-numeric: tabular-nums }
 
 ul { display: grid; gap: 0.3rem; padding: 0; list-style: none }
+
+/* A long touch asks for a forecast, and shouldn't select the words. */
+.ways { -webkit-user-select: none; user-select: none }
+
 li { display: flex; align-items: center; gap: 0.7rem; margin: 0 }
 .tile { flex: none; width: 2.6rem; padding: 0.1rem; border-radius: 0.5rem; border-bottom: 3px solid var(--tint); background: color-mix(in srgb, var(--tint) 20%, #fffaf0) }
 .about { flex: 1; display: grid; line-height: 1.25 }

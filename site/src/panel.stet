@@ -140,6 +140,8 @@ view TransferButton(target: Target, parcel: Parcel) {
     on.click={pointer.click(target, event.click_count)}
     // Enter clicks again and again while it's held down.
     on.keydown.enter={if event.repeat { event.prevent_default() }}
+    on.pointerdown={pointer.press(target, event.touch)}
+    on.contextmenu={if pointer.is_touching() { event.prevent_default() }}
     on.pointermove={game.aim(target)}
     on.pointerleave={game.aim(none)}
     on.focus={game.aim(target)}

@@ -1,5 +1,26 @@
-// Tells which clicks and taps are meant, so that a double click is one transfer at most.
+// Tells what a press means. A double click is one transfer at most, and a long touch is none.
 import ./game { Target }
+
+// The latest press was a finger that stayed down to see a forecast.
+var is_held = false
+
+pub fn press(target: Target, is_touch: Bool) {
+  @is_held = false
+  if is_touch { hold(target) }
+}
+
+pub fn release() { hold.stop() }
+
+action hold(target: Target) {
+  restart if running
+
+  await sleep(400ms)
+  @is_held = true
+  game.ask_for_forecast(target)
+}
+
+// A long touch would otherwise open the browser's own menu.
+pub fn is_touching() -> Bool { @is_held or hold.running }
 
 pub fn click(target: Target, click_count: Int) {
   match click_count {
@@ -7,6 +28,7 @@ pub fn click(target: Target, click_count: Int) {
     0 => game.pick(target)
     // The second half of a double click would take the parcel straight out again.
     2 => {}
+    _ if @is_held => @is_held = false
     else => pick_once(target.at(), target)
   }
 }

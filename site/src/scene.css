@@ -3,6 +3,7 @@
   position: relative;
   overflow: hidden;
   background: linear-gradient(var(--sky-high), var(--sky-low) 80%);
+  -webkit-user-select: none;
   user-select: none;
 }
 

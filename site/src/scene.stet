@@ -58,9 +58,10 @@ view Parcels() {
       is_ready={not game.building.moves_of(at).is_empty() and not game.building.is_solved()}
       is_hinted={coach.hinted?.at == at}
       on.click={pointer.click(:parcel(at), event.click_count)}
+      on.contextmenu={if pointer.is_touching() { event.prevent_default() }}
       on.pointerleave={game.aim(none)}
       // With these two, a parcel keeps the pointer, so dragging it to its basket ends in a click.
-      on.pointerdown={}
+      on.pointerdown={pointer.press(:parcel(at), event.touch)}
       on.pointermove={game.aim(:parcel(at))}
     />
   }

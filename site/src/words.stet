@@ -134,6 +134,10 @@ pub fn forecast(building: Building, move: Move) -> Text {
   if changes.is_empty() { "No basket moves." } else { "{changes.join(", ")}." }
 }
 
+pub fn preview(building: Building, moves: [Move]) -> List<Text> {
+  ["Forecast"] + moves.map(move => "{instruction(building, move)}: {forecast(building, move)}")
+}
+
 pub fn hint(building: Building, move: Move, left: Int) -> List<Text> {
   [
     "{instruction(building, move)}.",
