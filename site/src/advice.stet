@@ -2,7 +2,7 @@
 // end.
 import ./building { Building }
 import ./move { Move }
-import ./search { can_be_won, is_fewest, wins }
+import ./search { Plan, can_be_won, is_fewest, wins }
 import ./timeline { Timeline }
 
 // `left` counts the transfers to a win, including this one.
@@ -39,7 +39,21 @@ pub fn advise(timeline: Timeline) -> Advice? {
 
   // A dead end only leads to others, so a few searches find where it began, however long ago.
   played = timeline.turn().route.size
-  count = 1 + played.partition_point(fewer => is_dead_end(timeline.earlier(fewer + 1).building))
+  var too_few = 0, count = played + 1
+  while too_few + 1 < count {
+    invariant 0 <= too_few < count <= played + 1
+    invariant timeline.without_last(too_few) is some(building) and not can_be_won(building)
+    invariant count > played
+      or (timeline.without_last(count) is some(building) and can_be_won(building))
+
+    middle = (too_few + count) / 2
+    if search.shortest_route(timeline.earlier(middle).building) is none {
+      too_few = middle
+    } else {
+      count = middle
+    }
+  }
+
   if count > played {
     // The last position that was tried is the start.
     prove timeline.without_last(played) == timeline.start
@@ -52,16 +66,10 @@ pub fn advise(timeline: Timeline) -> Advice? {
   prove every fewer in 0..count {
     timeline.without_last(fewer) is some(building) and not can_be_won(building)
   } by {
-    stays_lost(timeline.start, now.route, played - count + 1, played - fewer)
+    stays_lost(timeline.start, now.route, played - too_few, played - fewer)
   }
 
   :back_up(count)
-}
-
-fn is_dead_end(building: Building) -> Bool {
-  claim result == not can_be_won(building)
-
-  search.shortest_route(building) is none
 }
 
 // Once a route has reached a position that can't be won, nor can any that's further along it.
@@ -80,10 +88,13 @@ proof fn stays_lost(start: Building, route: [Move], lost: Int, later: Int) {
 proof fn leads_back(start: Building, move: Move) {
   claim if start.after(move) is some(next) and can_be_won(next.building) { can_be_won(start) }
 
-  prove every rest: List<Move> {
-    if start.after(move) is some(next) { wins(start, [move] + rest) == wins(next.building, rest) }
+  prove every rest: Plan {
+    if start.after(move) is some(next) and wins(next.building, rest.route) { can_be_won(start) }
   } by {
-    starts_with(start, move, rest)
+    starts_with(start, move, rest.route)
+    if start.after(move) is some(next) and wins(next.building, rest.route) {
+      prove wins(start, Plan { route: [move] + rest.route }.route)
+    }
   }
 }
 

@@ -10,8 +10,11 @@ pub spec fn wins(start: Building, route: [Move]) -> Bool {
   start.played(route) is some(end) and end.is_solved()
 }
 
+// A route of any length. A List has a longest, which couldn't be made one transfer longer.
+pub spec data Plan { route: List<Move> }
+
 pub spec fn can_be_won(start: Building) -> Bool {
-  any route: List<Move> { wins(start, route) }
+  any plan: Plan { wins(start, plan.route) }
 }
 
 // Some route of this many transfers wins, and no shorter one does.
@@ -27,7 +30,9 @@ pub fn shortest_route(start: Building) -> List<Move>? {
 
   var positions = explore(start, building => building.is_solved())
   last = try positions.pop()
-  if last.building.is_solved() { last.route } else { none }
+  if not last.building.is_solved() { return none }
+  prove wins(start, Plan { route: last.route }.route)
+  last.route
 }
 
 // Lists the positions that can be reached, nearest first. It stops at the first that `is_goal`, or
@@ -44,8 +49,10 @@ pub fn explore(
   spec last = result[result.size - 1]
   spec is_cut_short = is_goal(last.building) or most == result.size
   claim every route: List<Move> {
-    if route.size < last.route.size or not is_cut_short { covers(result, start, route) }
+    if route.size < last.route.size { covers(result, start, route) }
   }
+
+  claim is_cut_short or every plan: Plan { covers(result, start, plan.route) }
 
   var found: List<Position> = [Position { building: start, route: [] }]
   var seen = Set.of([start])
@@ -78,6 +85,10 @@ pub fn explore(
   }
 
   // No position is left to visit, so a route of any length is covered.
+  prove every plan: Plan { covers(found, start, plan.route) } by {
+    misses_nothing(start, found, visited, plan.route)
+  }
+
   prove every route: List<Move> { covers(found, start, route) } by {
     misses_nothing(start, found, visited, route)
   }
