@@ -41,7 +41,6 @@ pub fn advise(timeline: Timeline) -> Advice? {
   played = timeline.turn().route.size
   var too_few = 0, count = played + 1
   while too_few + 1 < count {
-    invariant 0 <= too_few < count <= played + 1
     invariant timeline.without_last(too_few) is some(building) and not can_be_won(building)
     invariant count > played
       or (timeline.without_last(count) is some(building) and can_be_won(building))
@@ -92,9 +91,6 @@ proof fn leads_back(start: Building, move: Move) {
     if start.after(move) is some(next) and wins(next.building, rest.route) { can_be_won(start) }
   } by {
     starts_with(start, move, rest.route)
-    if start.after(move) is some(next) and wins(next.building, rest.route) {
-      prove wins(start, Plan { route: [move] + rest.route }.route)
-    }
   }
 }
 

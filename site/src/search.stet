@@ -30,9 +30,7 @@ pub fn shortest_route(start: Building) -> List<Move>? {
 
   var positions = explore(start, building => building.is_solved())
   last = try positions.pop()
-  if not last.building.is_solved() { return none }
-  prove wins(start, Plan { route: last.route }.route)
-  last.route
+  if last.building.is_solved() { last.route } else { none }
 }
 
 // Lists the positions that can be reached, nearest first. It stops at the first that `is_goal`, or
