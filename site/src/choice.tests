@@ -98,3 +98,11 @@ test "the menu closes when another tab plays on" {
   wait(1s)
   expect tab.count(css(menu_item)) == 0 and score(tab) == ["3", "4"]
 }
+
+test "random clicks and reloads don't break a house with shared windows" {
+  set_time_limit(120s)
+  tab = bread_at_shared_window()
+  tab.set_frame_rate(4)
+  tab.press("1")
+  tab.run_random_steps(60)
+}

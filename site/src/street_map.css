@@ -23,3 +23,4 @@ svg { width: 100% }
 
 .lane { margin-top: 0.9rem; padding-top: 0.9rem; border-top: 1px solid var(--border) }
 .lane > p { margin-top: 0.25rem; color: var(--muted-foreground) }
+.lane header { justify-content: space-between }
