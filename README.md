@@ -3,7 +3,8 @@
 A puzzle in a web page. Five baskets hang from one rope down the front of a tall house, so loading
 one of them moves the others. Get the bread, the keys and a small dog to the neighbors who want
 them, in as few transfers as you can. There are twelve set houses, and after them a made-up house at
-every number to 999,999, one of which is the house of the day.
+every number to 999,999, one of which is the house of the day. The Lane has eight more set houses,
+where parcels are handed from basket to basket through shared windows.
 
 It's written in Stet, whose pages are experimental. It has only been tried in Chromium.
 
@@ -20,14 +21,21 @@ minutes on four cores, so the gate only checks a sample.
 ## How to play
 
 Click a glowing parcel, or its button, to move it between a basket and the window on that basket's
-left. Point at it first to see where the baskets would go. The keys 1 to 6 move parcels too, and `?`
-lists the other keys. A double click is one transfer, at whatever speed your system allows for one.
-So is a key that's held down, but every separate press of a key counts.
+left. Point at it first to see where the baskets would go, or on a touch screen, touch and hold it,
+which makes no transfer. The keys 1 to 6 move parcels too, and `?` lists the other keys. A double
+click is one transfer at most, at whatever speed your system allows for one. So is a key that's held
+down, but every separate press of a key counts.
+
+In the Lane, a shared window has two colors and a sill that points both ways. A parcel that has two
+possible transfers has a button for each. Clicking the parcel itself, or pressing its key, opens a
+menu of both with their forecasts. Choose with a click, or with the arrows and Enter, or close it
+with Escape.
 
 Nothing rises unless something heavier sinks, so you can reach a dead end. The page says when you
 have, unless you turn that off. Undo and hints cost nothing. Par is the fewest transfers possible
 and earns three stars, and up to half as many again, rounded up, earns two. An address such as
-`?house=7` opens the same house for anyone.
+`?house=7` or `?lane=2` opens the same house for anyone. If it has a good number for both, the
+street's wins, and with neither it reopens the house that you were last at.
 
 Your browser keeps your best score and one unfinished game for each house. It doesn't keep what Redo
 would bring back, or a game that you restarted, so those go when you reload or leave the house. Two
@@ -77,15 +85,20 @@ or never ends, and only settling is proved to end.
 
 - The length of hanging rope never changes, and each basket is at a whole floor between its stops.
 - A basket weighs what it does when it's empty, plus the parcels in it.
-- Settling always ends, and leaves no pair that has room to move and differs by more than the friction.
-- After a transfer, every basket that sank outweighs every basket that rose by more than the friction.
+- Settling always ends, and leaves no pair that has room to move and differs by more than the
+  friction.
+- After a transfer, every basket that sank outweighs every basket that rose by more than the
+  friction.
 - The pulls that a transfer lists account for all the movement, and are in order. Given where the
   earlier ones left the baskets, each pairs the heaviest with room to sink and the lightest with
   room to rise, with ties going to the left, and ends with one of them at a stop.
-- A transfer succeeds exactly when the parcel is in its basket or at the window level with it. That
-  parcel changes sides at that floor, and no other parcel is loaded, unloaded or moved to another
-  window. A transfer that's refused changes nothing.
-- A house counts as solved exactly when every wanted parcel is at its own window.
+- A transfer succeeds exactly when the basket and the window are level, and the window is the
+  basket's own or a shared one on its right. That parcel changes sides at that floor, and no other
+  parcel is loaded, unloaded or moved to another window. A transfer that's refused changes nothing.
+- No parcel is lost or doubled, and one changes columns only between a shared window and the basket
+  on its left, while they're level.
+- The transfers that are listed for a parcel are exactly those that the rules allow it.
+- A house counts as solved exactly when every wanted parcel is at its own window, in that column.
 
 **A game** (turn.stet, timeline.stet)
 
@@ -100,7 +113,7 @@ or never ends, and only settling is proved to end.
 
 **Par, hints and dead ends** (search.stet, advice.stet, far_houses.stet, house.stet)
 
-- The search finds a win whenever there is one, and no win is shorter.
+- The search finds a win whenever there is one, by either kind of window, and no win is shorter.
 - A made-up house can be solved in its par, and in no fewer transfers.
 - A hint is the first transfer of a shortest win, and its count of those that are left is right.
 - The advice is to back up exactly when no win is possible any more, and it goes back to the latest
@@ -111,33 +124,42 @@ or never ends, and only settling is proved to end.
 **Scores** (progress.stet)
 
 - Recording a win makes its transfers the best score, unless that was already fewer, and clears the
-  saved game. Recording an unfinished game keeps its transfers, and leaves the best score alone.
-- It never loses a best score or makes it worse, and changes no other house and no setting.
+  saved game. Recording an unfinished game keeps its transfers and the way that each went, and
+  leaves the best score alone.
+- It never loses a best score or makes it worse, and changes no other house and no setting. So
+  recording a game in the Lane alters nothing of the street's.
+- Noting which house is open makes it the one to come back to, and changes no score or game.
 
 The proofs stop at those functions. That the page calls them with the right house and turn, and
 shows and saves what they return, is only tested.
 
 ## What's only tested
 
-- The pars of the twelve set houses, which are written by hand. Each is compared with the proved
-  search, and with a plain model of the game that shares none of its code.
+- The pars of the twelve set houses and the Lane's eight, which are written by hand. Each is
+  compared with the proved search, and with a plain model of the game that shares none of its code.
 - That the claims say what the rules mean. That model agrees with the search at every position of
-  houses 1 to 40, dead ends included, and with the advice at every position of houses 1 to 16.
+  houses 1 to 40, dead ends included, and with the advice at every position of houses 1 to 16. It
+  agrees with both at every position in the Lane.
+- That no house in the Lane can be won without its shared windows, and that the street has none.
 - That a number opens the house that it always has. The tests pin houses 1 to 500, the houses of the
   day for 2027 and 111 more, and check that the page makes three of them as they do.
   slow/every_house.stet pins all 999,999.
 - That making up a house ends, since it tries random drafts until one will do. That same program
   makes every one.
-- That a house suits the picture, for the numbers up to 100 and a sample of the rest.
-- Keeping scores and games in the browser, and rescuing the good entries from beside a bad one.
+- That a house suits the picture, for the Lane, the numbers up to 100 and a sample of the rest.
+- That parcels which are together hide neither each other nor a neighbor.
+- Keeping scores and games in the browser, opening those from before the Lane, and rescuing the good
+  entries from beside a bad one.
 - That two tabs at one house keep up with each other, and that nothing but playing changes a game
   or its history.
-- The buttons and keys, including Back up after Restart, Redo and a reload, and the guard against a
-  double click.
+- The buttons and keys, including Back up after Restart, Redo and a reload, choosing between two
+  transfers, a long touch, and the guard against a double click.
 - Everything that's drawn or said. Page tests read back the baskets, stops, parcels, weights, scores
   and sentences, and check that the drawn rope keeps its length in each frame of a move.
 
-No test listens to the sounds.
+No test listens to the sounds, and none times the advice. By hand, 200 transfers into the largest
+dead ends of the hardest set houses, a warning or a hint took under 40 ms in Chromium, and under
+150 ms with the processor slowed fourfold.
 
 ## What's checked as it runs
 
@@ -152,16 +174,16 @@ It's all in site/src. A file's tests and styles are beside it.
 
 | Files | What they have |
 |-|-|
-| rope, parcel, building, turn, timeline | The rules, and the history for Undo |
-| house, first_houses, far_houses, street | The puzzles |
+| rope, parcel, move, building, turn, timeline | The rules, and the history for Undo |
+| house, first_houses, far_houses, lane_houses, street | The puzzles |
 | search, advice, words, progress | Shortest routes, hints, sentences and scores |
 | layout, pose, playback | Where things are drawn, from frame to frame |
-| game, coach, saved, commands, sounds | The page's state |
+| game, coach, saved, commands, pointer, sounds | The page's state |
 | scene, scenery, rigging, cargo, item_art | The picture |
-| app, panel, stars, street_map, help | The rest of the page |
+| app, panel, choice, stars, street_map, help | The rest of the page |
 
-Of Stet's own parts, the page uses the look, icons, dialog and shortcuts. It leaves out toasts, since
-its messages have to stay until the next move, and tooltips, since what a parcel would do is drawn in
-the picture. It leaves out extra/sortable, because a parcel has only one place to go, so a drag simply
-counts as a click. And it leaves out extra/undo, because Back up relies on the history agreeing with
-the route, and no claim can see that part's steps.
+Of Stet's own parts, the page uses the look, icons, dialog and shortcuts, and menus and tooltips for
+a parcel that has two transfers. It leaves out toasts, since its messages have to stay until the
+next move. It leaves out extra/sortable, because nothing is put in order, and a drag simply counts
+as a click. And it leaves out extra/undo, because Back up relies on the history agreeing with the
+route, and no claim can see that part's steps.
