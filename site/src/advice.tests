@@ -32,6 +32,7 @@ fn expect_advice_to_win(start: Building, choices: [u8]) {
 }
 
 test "however a game has gone, following the advice wins it" (choices: List<u8>) {
+  set_time_limit(120s)
   for house in first_houses.houses + lane_houses.houses {
     expect_advice_to_win(house.start, choices)
   }

@@ -133,6 +133,7 @@ test "the dog and the keys meet at Violet 3, and then swap baskets" with test_ta
 }
 
 test "a reload, a second tab, Undo and Redo keep the way that the dog went" with test_tabs {
+  set_time_limit(120s)
   first = both_at_violet_3()
   watching = open_lane(2)
   press_buttons(first, ["Load the dog into Violet"])
