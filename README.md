@@ -18,6 +18,14 @@ minutes on four cores, so the gate only checks a sample.
 
     stet build slow/every_house.stet && tmp/every_house
 
+## An open question
+
+Deliver is meant to hand over every waiting parcel, but the rope settles after each one, and that
+can carry a later parcel away from its window. In house 11, load the brick, the fish and the dog.
+The dog and the fish are both waiting, and delivering the dog moves the fish's basket. A parcel can
+only be transferred at a level window, so for now the fish stays aboard, and the news says why.
+Should Deliver try another order there, or do nothing?
+
 ## How to play
 
 Click a glowing parcel, or its button, to move it between a basket and the window on that basket's
@@ -75,6 +83,19 @@ The Lane's eight houses add shared windows. The street has none.
 - When a parcel has two possible transfers, the player chooses. Par, stars, hints, dead ends and
   Back up count both.
 - The Lane has its own scores and games, and playing there never alters the street's.
+
+Deliver makes several transfers with one press.
+
+- A parcel is *waiting* when it's in a basket and one transfer would deliver it.
+- A press hands the waiting parcels to their neighbors, in the order of the list. It never loads a
+  parcel or moves a mere weight, and in the Lane it opens no menu.
+- Each is one transfer, after which the rope settles. Undo and Redo go one transfer at a time, a
+  hint is still one transfer, and par is the same.
+- If a parcel's basket is no longer level with its window when its turn comes, it stays aboard, and
+  the press goes on to the next.
+- A parcel that only comes to be waiting during a press stays aboard until the next press.
+- With nothing waiting, a press changes nothing.
+- Deliver doesn't look ahead, so it can lead into a dead end.
 
 ## What's proved
 
