@@ -78,6 +78,31 @@ pub fn moved(start: Building, take state: State, move: Move) -> State? {
   }
 }
 
+// The transfer that would deliver a parcel from a basket, found by trying each.
+fn delivering(start: Building, state: State, at: Int) -> Move? {
+  home = try start.parcels[at].home
+  if state.places[at] is not none { return none }
+  any_moves(start).first_where(
+    move => move.at == at
+      and moved(start, state, move) is some(next)
+      and next.places[at] == Int(home.floor)
+      and next.columns[at] == home.bay
+  )
+}
+
+// The transfers that one press of Deliver makes.
+pub fn pressed(start: Building, take state: State) -> List<Move> {
+  waiting = List.filled_by(start.parcels.size, at => delivering(start, state, at))
+  var made = List<Move>()
+  for move in waiting.filter_map(it => it) {
+    if delivering(start, state, move.at) is none { continue }
+    state = moved(start, state, move) else panic("a delivery was refused")
+    made.push(move)
+  }
+
+  made
+}
+
 // Every state that can be reached, with some route to it. The page ends a game at a win, but the
 // search can go on. With `ends_at_wins`, the wins and what lies beyond them are left out.
 pub fn routes(start: Building, ends_at_wins: Bool = false) -> Map<State, List<Move>> {
