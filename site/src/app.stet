@@ -21,6 +21,7 @@ var listener = shortcuts.Listener()
 fn obey(order: Order) {
   match order {
     :transfer(at) => game.pick(:parcel(at))
+    :deliver => game.deliver()
     :undo => game.undo()
     :redo => game.redo()
     :restart => game.start_over()
@@ -33,8 +34,8 @@ fn obey(order: Order) {
 fn hear_key(key: KeyEvent) {
   order = @listener.press(key, commands.all) else return
 
-  // A key that's held down would move its parcel in and out, and run up the count.
-  if key.repeat and order is :transfer(_) { return }
+  // A key that's held down would go on making transfers, and run up the count.
+  if key.repeat and order is :transfer(_) | :deliver { return }
   obey(order)
 }
 

@@ -2,9 +2,10 @@
 import widgets/shortcuts { Command }
 import ./game
 
-pub type Order = transfer(at: Int) | undo | redo | restart | hint | street | help
+pub type Order = transfer(at: Int) | deliver | undo | redo | restart | hint | street | help
 
 pub live all: List<Command<Order>> = parcel_commands() + [
+  Command { id: Order.deliver, label: "Deliver", keys: "d" },
   Command { id: Order.undo, label: "Undo", keys: "z" },
   Command { id: Order.redo, label: "Redo", keys: "y" },
   Command { id: Order.restart, label: "Restart", keys: "r" },

@@ -92,6 +92,6 @@ test "at any width, the help lists every key, and fits" {
   tab = open_tab("/?house=4")
   tab.resize(each(320, 480, 640, 832, 1280), 600)
   tab.press("?")
-  expect tab.texts(css("dialog dd")) == ["1", "2", "3", "Z", "Y", "R", "H", "S", "?"]
+  expect tab.texts(css("dialog dd")) == ["1", "2", "3", "D", "Z", "Y", "R", "H", "S", "?"]
   expect not tab.overflows_horizontally(css("dialog"))
 }

@@ -1,7 +1,9 @@
+import test_tabs { BrowserTab, css, open_blank_tab, role, wait }
 import ./first_houses { basket }
 import ./lane_houses
 import ./model
 import ./parcel { Parcel, Sill }
+import ./reading { basket_floors, floor_of, play, press_buttons, score }
 import ./street
 import ./timeline { Timeline }
 
@@ -50,4 +52,154 @@ test "at every position of houses 1 to 16, a press is what the plain model makes
 test "so it is at every position in the Lane" {
   set_time_limit(120s)
   expect_model_to_agree(lane_houses.houses[each(0..8)].start)
+}
+
+fn open(address: Str, has_touch: Bool = false) -> BrowserTab {
+  tab = open_blank_tab()
+  if has_touch { tab.add_touch_screen() }
+  tab.visit(address)
+  if tab.is_visible("Turn sound off") { tab.click("Turn sound off") }
+  tab.set_frame_rate(4)
+  tab
+}
+
+// Opens a house, and moves these parcels by their keys.
+fn open_after(address: Str, keys: Str, has_touch: Bool = false) -> BrowserTab {
+  tab = open(address, has_touch: has_touch)
+  for key in keys.words() { tab.press(key) }
+  wait(5s)
+  tab
+}
+
+fn places(tab: BrowserTab) -> List<Text> { tab.texts(css(".about small")) }
+
+test "in house 1, D does nothing until the bread is waiting, and then wins" with test_tabs {
+  tab = open("/")
+  expect tab.is_disabled("Deliver")
+  tab.press("d")
+  expect score(tab) == ["0", "2"]
+  play(tab, "bread")
+  expect not tab.is_disabled("Deliver")
+  tab.press("d")
+  wait(3s)
+  expect tab.is_visible(role(:img, "3 of 3 stars")) and score(tab) == ["2", "2", "2"]
+  expect tab.is_disabled("Deliver")
+}
+
+test "with nothing waiting, D leaves a hint and Redo alone" with test_tabs {
+  tab = open_after("/?house=2", "1 z h")
+  before = tab.screen()
+  tab.press("d")
+  expect tab.screen() == before and tab.count(css(".hinted")) == 1 and not tab.is_disabled("Redo")
+}
+
+test "in house 7, one press is two transfers, here and in other tabs" with test_tabs {
+  set_time_limit(120s)
+  (watching, tab) = (open("/?house=7"), open_after("/?house=7", "1 2"))
+  expect basket_floors(tab) == [1.0, 2.0, 6.0, 4.0, 4.0]
+  press_buttons(tab, ["Deliver"])
+  for each_tab in [tab, watching, open("/?house=7")] {
+    expect places(each_tab)[..2] == ["Delivered to floor 1", "Delivered to floor 2"]
+    expect floor_of(each_tab, ".parcel.bread") == 1.0 and floor_of(each_tab, ".parcel.melon") == 2.0
+    expect basket_floors(each_tab) == [1.0, 2.0, 6.0, 4.0, 4.0] and score(each_tab) == ["4", "10"]
+    expect each_tab.is_disabled("Deliver")
+  }
+
+  tab.press("h")
+  expect tab.is_visible("You can finish in 6 more transfers.")
+}
+
+test "Undo and Redo go through a press a transfer at a time, even after a reload" with test_tabs {
+  tab = open_after("/?house=7", "1 2 d")
+  if each(true, false) { tab.reload() }
+  tab.click("Undo")
+  expect places(tab)[..2] == ["Delivered to floor 1", "In Yellow, wanted on floor 2"]
+  expect score(tab) == ["3", "10"]
+  tab.click("Redo")
+  expect places(tab)[1] == "Delivered to floor 2" and score(tab) == ["4", "10"]
+}
+
+test "one press wins house 7 in par, and the score is kept" with test_tabs {
+  tab = open_after("/?house=7", "1 2 4 5 3 4 5")
+  expect basket_floors(tab) == [1.0, 2.0, 5.0, 6.0, 3.0]
+  press_buttons(tab, ["Deliver"])
+  expect tab.is_visible(role(:img, "3 of 3 stars")) and score(tab) == ["10", "10", "10"]
+  tab.reload()
+  expect score(tab) == ["0", "10", "10"]
+}
+
+// The geranium, the keys, the dog and the cake are loaded. A press leaves the keys waiting.
+const street_party = "6 1 3 4"
+
+test "in house 12, the keys come to be waiting, and stay until the next press" with test_tabs {
+  tab = open_after("/?house=12", street_party)
+  expect basket_floors(tab) == [6.0, 3.0, 3.0, 2.0, 6.0]
+  tab.double_click("Deliver")
+  wait(3s)
+  expect basket_floors(tab) == [4.0, 2.0, 6.0, 2.0, 6.0] and score(tab) == ["6", "20"]
+  expect places(tab) == [
+    "In Red, wanted on floor 4",
+    "On floor 6, wanted on floor 2",
+    "Delivered to floor 3",
+    "Delivered to floor 2",
+    "On floor 6, wanted on floor 2",
+    "In Yellow, just a weight",
+  ]
+
+  expect tab.is_visible("Back up 2")
+  tab.click("Deliver")
+  expect places(tab)[0] == "Delivered to floor 4" and score(tab) == ["7", "20"]
+}
+
+test "a slow double click is one press, and so is a double tap" with test_tabs {
+  is_tap = each(true, false)
+  tab = open_after("/?house=12", street_party, has_touch: is_tap)
+  if is_tap {
+    tab.tap("Deliver")
+    wait(200ms)
+    tab.tap("Deliver")
+  } else {
+    tab.click("Deliver")
+    wait(600ms)
+    tab.fire_event("Deliver", "click", detail: "2")
+  }
+
+  expect score(tab) == ["6", "20"]
+}
+
+test "a held key is one press, but each separate press counts" with test_tabs {
+  set_time_limit(120s)
+  tab = open_after("/?house=12", street_party)
+  tab.focus("Deliver")
+  key = each("d", "enter", "space")
+  tab.key_down(key)
+  for _ in 0..5 {
+    wait(200ms)
+    tab.key_repeat(key)
+  }
+
+  tab.key_up(key)
+  expect score(tab) == ["6", "20"]
+  tab.press(key)
+  expect score(tab) == ["7", "20"]
+}
+
+test "in lane 2, Deliver waits for the right column, and then opens no menu" with test_tabs {
+  tab = open_after("/?lane=2", "2 1")
+  expect basket_floors(tab) == [5.0, 5.0, 4.0, 3.0, 3.0] and tab.is_disabled("Deliver")
+  expect places(tab)[1] == "In Violet, wanted at Blue 3"
+  press_buttons(tab, ["Unload the keys", "Load the keys into Blue"])
+  tab.press("d")
+  expect tab.count(css("[role=menuitem]")) == 0 and score(tab) == ["5", "8"]
+  expect places(tab) == ["In Blue, wanted at Violet 1", "Delivered to Blue 3"]
+}
+
+test "at 390 by 800, house 12's picture and every button are on the screen" with test_tabs {
+  tab = open_after("/?house=12", "{street_party} d", has_touch: each(true, false))
+  tab.resize(390, 800)
+  expect tab.is_visible("Back up 2") and not tab.overflows_horizontally(css("html"))
+  for box in tab.bounding_boxes(css(".stage, button")) {
+    expect box.x >= 0.0 and box.x + box.width <= 390.0
+    expect box.y >= 0.0 and box.y + box.height <= 800.0
+  }
 }

@@ -1,5 +1,6 @@
 // The game that's being played, and the things that a player can do to it.
 import router
+import ./delivery
 import ./house { Address, LaneNumber, Number }
 import ./move { Index, Move }
 import ./playback { Playback }
@@ -41,6 +42,8 @@ pub live is_moving = @motion.is_moving()
 pub live best = saved.progress.visit(@house.address).best
 pub live can_undo = @timeline.can_undo()
 pub live can_redo = @timeline.can_redo()
+live deliveries = delivery.press(@building)
+pub live can_deliver = not @deliveries.is_empty()
 
 // The cheering waits until the picture has caught up.
 pub live is_won = @building.is_solved() and not @is_moving
@@ -110,11 +113,23 @@ pub fn stop_choosing() {
 }
 
 fn transfer(move: Move) {
+  carry_out(move)
+  note_change()
+  sounds.play(if @building.parcels[move.at].is_delivered() { :delivery } else { :lift })
+}
+
+pub fn deliver() {
+  moves = copy @deliveries
+  if moves.is_empty() { return }
+  for move in moves { carry_out(move) }
+  note_change()
+  sounds.play(:delivery)
+}
+
+fn carry_out(move: Move) {
   before = copy @building
   if not @timeline.transfer(move) { panic("a move that was listed was refused") }
   @motion.add_transfer(before, @building, @turn.pulls)
-  note_change()
-  sounds.play(if @building.parcels[move.at].is_delivered() { :delivery } else { :lift })
 }
 
 pub fn undo() {

@@ -41,8 +41,9 @@ li button.hinted { background: #ffd95e; color: #2b1d1a }
 .victory .primary { margin-top: 0.5rem }
 h3 { margin: 0; font-size: 1.4rem }
 
+/* Each icon is above its word, so that all five fit in one row. */
 .tools { display: flex; gap: 0.4rem }
-.tools button { flex: 1; padding-inline: 0.3rem; gap: 0.3rem }
+.tools button { flex: 1; flex-direction: column; gap: 0.1rem; height: auto; padding: 0.3rem 0.2rem 0.2rem; font-size: 0.8rem; line-height: 1.2 }
 
 .dead-end { display: flex; align-items: center; gap: 0.75rem; padding: 0.6rem 0.85rem; border-radius: var(--radius); background: light-dark(#fde0d7, #4d261c); font-size: 0.9rem; line-height: 1.3 }
 .dead-end button { flex: none; background: var(--background) }

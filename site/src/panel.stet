@@ -67,6 +67,13 @@ view Tools() {
     <button disabled={game.building.is_solved()} on.click={game.ask_for_hint()}>
       <Icon name={icons.lightbulb}/>"Hint"
     </button>
+    <button
+      disabled={not game.can_deliver}
+      on.click={pointer.click_deliver(event.click_count)}
+      on.keydown.enter={if event.repeat { event.prevent_default() }}
+    >
+      <Icon name={icons.package_check}/>"Deliver"
+    </button>
   </div>
 }
 

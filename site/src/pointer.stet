@@ -1,5 +1,7 @@
-// Tells what a press means. A double click is one transfer at most, and a long touch is none.
+// Tells what a press means. A double click counts once at most, and a long touch makes no transfer.
 import ./game { Target }
+
+const double_tap_time = 350ms
 
 // The latest press was a finger that stayed down to see a forecast.
 var is_held = false
@@ -40,5 +42,21 @@ action pick_once(at: Int, target: Target) {
 
   // A browser may count each tap of a double tap as a first click. But opening a menu isn't a
   // transfer, so the choice may follow at once.
-  if game.choosing is none { await sleep(350ms) }
+  if game.choosing is none { await sleep(double_tap_time) }
+}
+
+// The second half of a double click would deliver the parcels that the first had left waiting.
+pub fn click_deliver(click_count: Int) {
+  match click_count {
+    0 => game.deliver()
+    2 => {}
+    else => deliver_once()
+  }
+}
+
+action deliver_once() {
+  skip if running
+
+  game.deliver()
+  await sleep(double_tap_time)
 }
