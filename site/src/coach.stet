@@ -46,6 +46,7 @@ pub live news: List<Text> = match (game.question, @advice) {
   (some(:refused(at)), _) => [words.why_refused(game.building, at)]
   (some(:forecast(target)), _) => words.preview(game.building, game.moves_for(target))
   (some(:hint), some(:transfer(move, left))) => words.hint(game.building, move, left)
+  _ if game.just_delivered is some(count) => words.report_press(game.timeline, count)
   else => words.report(game.turn)
 }
 

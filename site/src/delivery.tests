@@ -71,6 +71,7 @@ fn open_after(address: Str, keys: Str, has_touch: Bool = false) -> BrowserTab {
   tab
 }
 
+fn news(tab: BrowserTab) -> List<Text> { tab.texts(css(".news p")) }
 fn places(tab: BrowserTab) -> List<Text> { tab.texts(css(".about small")) }
 
 test "in house 1, D does nothing until the bread is waiting, and then wins" with test_tabs {
@@ -105,6 +106,8 @@ test "in house 7, one press is two transfers, here and in other tabs" with test_
     expect each_tab.is_disabled("Deliver")
   }
 
+  expect news(tab)[0] == "Bread delivered to floor 1. Melon delivered to floor 2."
+  expect news(tab).size == 2 and news(tab)[1].starts_with("Nothing moves")
   tab.press("h")
   expect tab.is_visible("You can finish in 6 more transfers.")
 }
@@ -114,9 +117,10 @@ test "Undo and Redo go through a press a transfer at a time, even after a reload
   if each(true, false) { tab.reload() }
   tab.click("Undo")
   expect places(tab)[..2] == ["Delivered to floor 1", "In Yellow, wanted on floor 2"]
-  expect score(tab) == ["3", "10"]
+  expect score(tab) == ["3", "10"] and news(tab)[0] == "Bread delivered to floor 1."
   tab.click("Redo")
   expect places(tab)[1] == "Delivered to floor 2" and score(tab) == ["4", "10"]
+  expect news(tab)[0] == "Melon delivered to floor 2."
 }
 
 test "one press wins house 7 in par, and the score is kept" with test_tabs {
@@ -124,6 +128,11 @@ test "one press wins house 7 in par, and the score is kept" with test_tabs {
   expect basket_floors(tab) == [1.0, 2.0, 5.0, 6.0, 3.0]
   press_buttons(tab, ["Deliver"])
   expect tab.is_visible(role(:img, "3 of 3 stars")) and score(tab) == ["10", "10", "10"]
+  expect news(tab) == [
+    "Bread delivered to floor 1. Melon delivered to floor 2. Cheese delivered to floor 3.",
+    "That's everything.",
+  ]
+
   tab.reload()
   expect score(tab) == ["0", "10", "10"]
 }
@@ -146,8 +155,15 @@ test "in house 12, the keys come to be waiting, and stay until the next press" w
     "In Yellow, just a weight",
   ]
 
+  expect news(tab) == [
+    "Dog delivered to floor 3. Cake delivered to floor 2.",
+    "Red (6 lb) lifts Green (2 lb) by 2 floors.",
+    "Yellow (6 lb) lifts Green (2 lb) by 1 floor.",
+  ]
+
   expect tab.is_visible("Back up 2")
   tab.click("Deliver")
+  expect news(tab)[0] == "Keys delivered to floor 4."
   expect places(tab)[0] == "Delivered to floor 4" and score(tab) == ["7", "20"]
 }
 
@@ -192,6 +208,23 @@ test "in lane 2, Deliver waits for the right column, and then opens no menu" wit
   tab.press("d")
   expect tab.count(css("[role=menuitem]")) == 0 and score(tab) == ["5", "8"]
   expect places(tab) == ["In Blue, wanted at Violet 1", "Delivered to Blue 3"]
+  expect news(tab)[0] == "Keys delivered to Blue 3."
+}
+
+test "in house 11, the news says why the fish wasn't delivered with the dog" with test_tabs {
+  tab = open_after("/?house=11", "6 2 1 d")
+  expect places(tab)[..2] == ["Delivered to floor 1", "In Yellow, wanted on floor 6"]
+  expect score(tab) == ["4", "17"] and tab.is_disabled("Deliver")
+  expect news(tab)[..2]
+    == ["Dog delivered to floor 1.", "Yellow moved away before the fish could be delivered."]
+}
+
+test "the news of a press outlasts an idle D, but not another tab's move" with test_tabs {
+  tab = open_after("/?house=7", "1 2 d d")
+  expect news(tab)[0] == "Bread delivered to floor 1. Melon delivered to floor 2."
+  open("/?house=7").press("4")
+  wait(1s)
+  expect news(tab)[0] == "Brick loaded into Green."
 }
 
 test "at 390 by 800, house 12's picture and every button are on the screen" with test_tabs {

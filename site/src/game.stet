@@ -34,6 +34,9 @@ pub var aimed: Target? = none
 // A parcel with two transfers has been picked, and its menu is open.
 pub var choosing: Index? = none
 
+// If the latest change was a press of Deliver, how many transfers it made.
+pub var just_delivered: Int? = none
+
 pub live turn = @timeline.turn()
 pub live building = @turn.building
 pub live transfers = @turn.route.size
@@ -123,6 +126,7 @@ pub fn deliver() {
   if moves.is_empty() { return }
   for move in moves { carry_out(move) }
   note_change()
+  @just_delivered = moves.size
   sounds.play(:delivery)
 }
 
@@ -171,6 +175,7 @@ fn note_change() {
 
 fn drop_questions() {
   @question = none
+  @just_delivered = none
   stop_choosing()
 }
 

@@ -1,9 +1,11 @@
 // The sentences that tell a player what has happened, and why.
 import ./building { Building }
+import ./delivery
 import ./house { Address, Color, House }
 import ./move { Move }
 import ./parcel { Parcel, Sill, capitalized }
 import ./rope { Pull }
+import ./timeline { Timeline }
 import ./turn { Turn }
 
 const opening: List<Text> = [
@@ -27,22 +29,50 @@ fn at_window(building: Building, sill: Sill) -> Text {
 // Says where the last parcel went, and then has a line for each pull.
 pub fn report(turn: Turn) -> List<Text> {
   move = turn.route.last() else return opening
-  parcel = turn.building.parcels[move.at]
-  news = match parcel.place {
+  [arrival(turn.building, move.at)] + aftermath([turn])
+}
+
+// The same for a press of Deliver, which made the last `count` transfers. It also says why any
+// parcel that was waiting is still aboard.
+pub fn report_press(timeline: Timeline, count: Int) -> List<Text> {
+  (before, after) = (timeline.earlier(count).building, timeline.turn().building)
+  var delivered = List<Text>(), missed = List<Text>()
+  for at, parcel in after.parcels {
+    if delivery.handover(before, at) is none { continue }
+    if parcel.is_delivered() {
+      delivered.push(arrival(after, at))
+    } else {
+      missed.push(
+        "{color(parcel.bay)} moved away before the {parcel.item.name} could be delivered."
+      )
+    }
+  }
+
+  turns = List.filled_by(count, done => copy timeline.earlier(count - 1 - done))
+  [delivered.join(" ")] + missed + aftermath(turns)
+}
+
+fn arrival(building: Building, at: Int) -> Text {
+  parcel = building.parcels[at]
+  match parcel.place {
     :basket => "{parcel.item.title()} loaded into {color(parcel.bay)}."
     :window(floor) => {
       sill = Sill { bay: parcel.bay, floor }
       if parcel.is_delivered() {
-        "{parcel.item.title()} delivered to {window(turn.building, sill)}."
+        "{parcel.item.title()} delivered to {window(building, sill)}."
       } else {
-        "{parcel.item.title()} left {at_window(turn.building, sill)}."
+        "{parcel.item.title()} left {at_window(building, sill)}."
       }
     }
   }
+}
 
-  if turn.building.is_solved() { return [news, "That's everything."] }
-  if turn.pulls.is_empty() { return [news, why_still(turn.building)] }
-  [news] + turn.pulls.map(pull => describe_pull(pull, turn.building))
+// What the rope did in these turns, with the weights as they were in each.
+fn aftermath(turns: [Turn]) -> List<Text> {
+  end = turns[turns.size - 1].building
+  if end.is_solved() { return ["That's everything."] }
+  pulls = turns.flat_map(turn => turn.pulls.map(pull => describe_pull(pull, turn.building)))
+  if pulls.is_empty() { [why_still(end)] } else { pulls }
 }
 
 fn describe_pull(pull: Pull, building: Building) -> Text {
