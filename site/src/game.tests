@@ -1,5 +1,5 @@
 import json
-import test_tabs { css, open_tab, role, wait }
+import test_tabs { BrowserTab, css, open_tab, role, wait }
 import ./lane_houses
 import ./reading { basket_floors, play, score }
 import ./search
@@ -160,4 +160,35 @@ test "Next house goes along the Lane, and after the eighth there's the map" {
   tab.click(way_on)
   expect tab.address() == if number == 3 { "/?lane=4" } else { "/?lane=8" }
   expect tab.is_visible("The Lane") == (number == 8)
+}
+
+// Opens a house in the street, where one more transfer wins it.
+fn open_almost_won(number: Int) -> BrowserTab {
+  win = search.shortest_route(street.house_at(:street(number)).start) else panic("it has a win")
+  route = win[..win.size - 1].map(move => move.code())
+  tab = open_tab("/?lane=1")
+  tab.store(:local, "progress", json.fill(`{"visits":[[?,{"route":?}]]}`, number, route))
+  tab.visit("/?house={number}")
+  tab
+}
+
+test "a win in house 12 offers the Lane as well as house 13, and both fit a phone" {
+  set_time_limit(120s)
+  (way_on, address) = each(("Next house", "/?house=13"), ("Try the Lane", "/?lane=1"))
+  tab = open_almost_won(12)
+  tab.resize(390, 800)
+  tab.press("d")
+  wait(3s)
+  expect tab.texts(css(".victory a")) == ["Next house", "Try the Lane"]
+  expect tab.is_focused("Next house")
+  expect tab.bounding_boxes(css("button, a")).all(box => box.y + box.height <= 800.0)
+  tab.click(way_on)
+  expect tab.address() == address
+}
+
+test "the houses on either side of it offer just the next" {
+  tab = open_almost_won(each(11, 13))
+  tab.press("d")
+  wait(3s)
+  expect tab.texts(css(".victory a")) == ["Next house"]
 }

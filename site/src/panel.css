@@ -38,7 +38,8 @@ li button.hinted { background: #ffd95e; color: #2b1d1a }
 .news { padding: 0.65rem 0.85rem; border-radius: var(--radius); background: var(--muted); font-size: 0.9rem; line-height: 1.4 }
 .news p:first-child { font-weight: 600 }
 .victory { display: grid; justify-items: center; gap: 0.3rem; padding: 1.2rem; border-radius: var(--radius); text-align: center; background: light-dark(#fff1cf, #3d3220); --star-size: 2.2rem }
-.victory .primary { margin-top: 0.5rem }
+.onward { display: flex; flex-wrap: wrap; justify-content: center; gap: 0.5rem; margin-top: 0.5rem }
+.onward > :not(.primary) { background: var(--background) }
 h3 { margin: 0; font-size: 1.4rem }
 
 /* Each icon is above its word, so that all five fit in one row. */

@@ -1,8 +1,9 @@
 // The words and the controls beside the picture.
 import icons { Icon }
 import ./coach
+import ./first_houses
 import ./game { Target }
-import ./house { Color }
+import ./house { Address, Color }
 import ./item_art { ItemIcon }
 import ./move { Move }
 import ./parcel { Parcel, capitalized }
@@ -89,15 +90,20 @@ view Victory(on.open_map) {
     <Stars count={game.house.stars(game.transfers)}/>
     <h3>"All delivered!"</h3>
     <p>{words.verdict(game.house, game.transfers)}</p>
-    if game.house.address.next() is some(next) {
-      <a class="button primary" href={next.link()} autofocus>
-        "Next house"<Icon name={icons.arrow_right}/>
-      </a>
-    } else if game.house.address is :lane(_) {
-      <button class="primary" autofocus on.click={on.open_map()}>
-        <Icon name={icons.building_2}/>"Back to the map"
-      </button>
-    }
+    <div class="onward">
+      if game.house.address.next() is some(next) {
+        <a class="button primary" href={next.link()} autofocus>
+          "Next house"<Icon name={icons.arrow_right}/>
+        </a>
+      } else if game.house.address is :lane(_) {
+        <button class="primary" autofocus on.click={on.open_map()}>
+          <Icon name={icons.building_2}/>"Back to the map"
+        </button>
+      }
+      if game.house.address is :street(number) and number == first_houses.houses.size {
+        <a class="button" href={Address.lane(1).link()}>"Try the Lane"</a>
+      }
+    </div>
   </div>
 }
 
