@@ -236,3 +236,23 @@ test "at 390 by 800, house 12's picture and every button are on the screen" with
     expect box.y >= 0.0 and box.y + box.height <= 800.0
   }
 }
+
+test "a press that wins doesn't go on to the next house, however long it lasts" with test_tabs {
+  tab = open_after("/", "1")
+  is_key = each(true, false)
+  tab.focus("Deliver")
+  if is_key { tab.key_down("enter") } else { tab.click("Deliver") }
+  wait(1s)
+  expect tab.is_focused("Next house")
+  if is_key {
+    tab.key_repeat("enter")
+    tab.key_up("enter")
+  } else {
+    // The win has moved the buttons, so the second half can land on something else.
+    for target in ["Next house", css(".setting")] { tab.fire_event(target, "click", detail: "2") }
+  }
+
+  expect tab.address() == "/?house=1" and tab.is_checked("Warn me at dead ends")
+  if is_key { tab.press("enter") } else { tab.click("Next house") }
+  expect tab.address() == "/?house=2"
+}

@@ -24,7 +24,11 @@ pub view Heading(children: view()) {
 }
 
 pub view Panel(on.open_map) {
-  <section aria-label="Controls">
+  <section
+    aria-label="Controls"
+    // A win moves the controls, so the second half of a double click on Deliver can land on another.
+    on.click={if event.click_count == 2 and game.just_delivered is not none { event.prevent_default() }}
+  >
     <dl>
       <div><dt>"Transfers"</dt><dd>"{game.transfers}"</dd></div>
       <div><dt>"Par"</dt><dd>"{game.house.par}"</dd></div>
@@ -90,7 +94,8 @@ view Victory(on.open_map) {
     <Stars count={game.house.stars(game.transfers)}/>
     <h3>"All delivered!"</h3>
     <p>{words.verdict(game.house, game.transfers)}</p>
-    <div class="onward">
+    // The focus comes here by itself, and Enter may still be down from the press that won.
+    <div class="onward" on.keydown.enter={if event.repeat { event.prevent_default() }}>
       if game.house.address.next() is some(next) {
         <a class="button primary" href={next.link()} autofocus>
           "Next house"<Icon name={icons.arrow_right}/>
