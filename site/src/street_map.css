@@ -1,5 +1,9 @@
-.street { width: min(54rem, calc(100vw - 1.5rem)); max-width: none }
-header { display: flex; align-items: center; gap: 1rem }
+.street { width: min(54rem, calc(100vw - 1.5rem)); max-width: none; padding-top: 0; scroll-padding-top: 3.5rem }
+
+/* This stays at the top while the houses scroll under it, so Close is always in view. */
+.bar { position: sticky; top: 0; z-index: 1; display: flex; align-items: center; justify-content: space-between; margin-bottom: 0.75rem; padding-block: 0.5rem; border-bottom: 1px solid var(--border); background: inherit; font-weight: 600 }
+
+header { display: flex; align-items: center; justify-content: space-between; gap: 1rem }
 h2, p { margin: 0 }
 h2 { font-size: 1.4rem }
 .total { color: var(--muted-foreground) }
@@ -23,4 +27,3 @@ svg { width: 100% }
 
 .lane { margin-top: 0.9rem; padding-top: 0.9rem; border-top: 1px solid var(--border) }
 .lane > p { margin-top: 0.25rem; color: var(--muted-foreground) }
-.lane header { justify-content: space-between }

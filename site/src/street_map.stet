@@ -18,12 +18,15 @@ pub view StreetMap(on.close) {
   live next = street.next_far_number(saved.progress)
 
   <dialog.Dialog class="street" aria-label="The street and the Lane" on.close={on.close()}>
-    <header>
-      <h2>"The street"</h2>
-      <Total houses={first_houses.houses}/>
+    <div class="bar">
+      <p>"Choose a house"</p>
       <button class="ghost icon" aria-label="Close" on.click={on.close()}>
         <Icon name={icons.x}/>
       </button>
+    </div>
+    <header>
+      <h2>"The street"</h2>
+      <Total houses={first_houses.houses}/>
     </header>
     <Row label="Houses" houses={first_houses.houses} on.choose={on.close()}/>
     <div class="beyond">
