@@ -4,7 +4,8 @@ A puzzle in a web page. Five baskets hang from one rope down the front of a tall
 one of them moves the others. Get the bread, the keys and a small dog to the neighbors who want
 them, in as few transfers as you can. There are twelve set houses, and after them a made-up house at
 every number to 999,999, one of which is the house of the day. The Lane has eight more set houses,
-where parcels are handed from basket to basket through shared windows.
+where parcels are handed from basket to basket through shared windows. It's on the map, and a win
+in house 12 offers it too.
 
 It's written in Stet, whose pages are experimental. It has only been tried in Chromium.
 
@@ -33,6 +34,10 @@ left. Point at it first to see where the baskets would go, or on a touch screen,
 which makes no transfer. The keys 1 to 6 move parcels too, and `?` lists the other keys. A double
 click is one transfer at most, at whatever speed your system allows for one. So is a key that's held
 down, but every separate press of a key counts.
+
+Deliver, or the key D, hands over every parcel that's hanging beside its neighbor, and the news
+names them. Each counts as a transfer. A double click or a held key is one press, and the button is
+disabled while nothing is waiting.
 
 In the Lane, a shared window has two colors and a sill that points both ways. A parcel that has two
 possible transfers has a button for each. Clicking the parcel itself, or pressing its key, opens a

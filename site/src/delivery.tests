@@ -256,3 +256,9 @@ test "a press that wins doesn't go on to the next house, however long it lasts" 
   if is_key { tab.press("enter") } else { tab.click("Next house") }
   expect tab.address() == "/?house=2"
 }
+
+test "the help explains Deliver" with test_tabs {
+  tab = open("/")
+  tab.press("?")
+  expect tab.has_text(css("dialog"), "Deliver hands over every parcel that's waiting")
+}
