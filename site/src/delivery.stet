@@ -31,33 +31,21 @@ pub fn handover(building: Building, at: Index) -> Move? {
 // its window, and that one then stays aboard.
 pub fn press(start: Building) -> List<Move> {
   claim result.is_empty() == every at in 0..start.parcels.size { not is_waiting(start, at) }
-
-  // They're in the order of the list, and each delivers a parcel that was waiting at the start.
   claim every i in 1..result.size { result[i - 1].at < result[i].at }
-  claim every done, move in result {
-    is_waiting(start, move.at)
-      and start.played(result[..done]) is some(before)
-      and is_delivery(before, move)
-      and not before.is_solved()
-  }
-
-  // A parcel that was waiting is passed over only if it's no longer waiting when its turn comes.
-  claim every done in 0..=result.size {
-    every at in 0..start.parcels.size {
-      if is_waiting(start, at) and comes_between(at, result, done) {
-        start.played(result[..done]) is some(before) and not is_waiting(before, at)
-      }
-    }
-  }
+  claim only_delivers(start, result)
+  claim misses_none(start, result, start.parcels.size)
 
   // Nothing is loaded, no weight is moved, and nothing is taken from a neighbor.
-  claim start.played(result) is some(end) and every at, was in start.parcels {
-    end.parcels[at] == was
-      or (was.place == :basket and was.home is some(home) and end.parcels[at].is_at(home))
-  }
+  claim start.played(result) is some(end) and is_harmless(start, end)
 
   var moves = List<Move>(), building = copy start
   for at in 0..start.parcels.size {
+    invariant start.played(moves) == building and is_harmless(start, building)
+    invariant moves.is_empty() == every earlier in 0..at { not is_waiting(start, earlier) }
+    invariant every move in moves { move.at < at }
+    invariant only_delivers(start, moves)
+    invariant misses_none(start, moves, at)
+
     if handover(start, at) is none { continue }
     move = handover(building, at) else continue
     building = (building.after(move) else panic("a delivery was refused")).building
@@ -67,9 +55,34 @@ pub fn press(start: Building) -> List<Move> {
   moves
 }
 
-// In the list, this parcel is after those of the first `done` moves, and before the rest.
-spec fn comes_between(at: Index, moves: [Move], done: Int) -> Bool {
-  every i, move in moves {
-    if i < done { move.at < at } else { at < move.at }
+// Each move delivers a parcel that was waiting at the start, and none of them follows a win.
+spec fn only_delivers(start: Building, moves: [Move]) -> Bool {
+  every done, move in moves {
+    is_waiting(start, move.at)
+      and start.played(moves[..done]) is some(before)
+      and is_delivery(before, move)
+      and not before.is_solved()
+  }
+}
+
+// Of the first `count` parcels, one that was waiting is passed over only if it's no longer waiting
+// when its turn comes.
+spec fn misses_none(start: Building, moves: [Move], count: Size) -> Bool {
+  every done in 0..=moves.size {
+    every at in 0..count {
+      if is_waiting(start, at)
+          and (done == 0 or moves[done - 1].at < at)
+          and (done == moves.size or at < moves[done].at) {
+        start.played(moves[..done]) is some(before) and not is_waiting(before, at)
+      }
+    }
+  }
+}
+
+// Each parcel is where it was, or has gone from a basket to the neighbor who wants it.
+spec fn is_harmless(start: Building, end: Building) -> Bool {
+  end.parcels.size == start.parcels.size and every at, was in start.parcels {
+    end.parcels[at] == was
+      or (was.place == :basket and was.home is some(home) and end.parcels[at].is_at(home))
   }
 }

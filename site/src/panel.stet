@@ -26,8 +26,11 @@ pub view Heading(children: view()) {
 pub view Panel(on.open_map) {
   <section
     aria-label="Controls"
-    // A win moves the controls, so the second half of a double click on Deliver can land on another.
-    on.click={if event.click_count == 2 and game.just_delivered is not none { event.prevent_default() }}
+    // A win moves the controls, so the second half of a double click on Deliver can land on
+    // another.
+    on.click={
+      if event.click_count == 2 and game.just_delivered is not none { event.prevent_default() }
+    }
   >
     <dl>
       <div><dt>"Transfers"</dt><dd>"{game.transfers}"</dd></div>
