@@ -112,6 +112,20 @@ test "in house 7, one press is two transfers, here and in other tabs" with test_
   expect tab.is_visible("You can finish in 6 more transfers.")
 }
 
+test "pressed in two tabs at once, it delivers each parcel once" with test_tabs {
+  set_time_limit(120s)
+  tabs = [open_after("/?house=7", "1 2"), open("/?house=7")]
+  for tab in tabs { tab.press("d") }
+  wait(1s)
+  for tab in tabs { expect score(tab) == ["4", "10"] }
+  tabs[each(0, 1)].press("z")
+  wait(1s)
+  for tab in tabs {
+    expect places(tab)[..2] == ["Delivered to floor 1", "In Yellow, wanted on floor 2"]
+    expect score(tab) == ["3", "10"]
+  }
+}
+
 test "Undo and Redo go through a press a transfer at a time, even after a reload" with test_tabs {
   tab = open_after("/?house=7", "1 2 d")
   if each(true, false) { tab.reload() }
