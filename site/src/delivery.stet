@@ -43,6 +43,8 @@ pub fn press(start: Building) -> List<Move> {
     invariant start.played(moves) == building and is_harmless(start, building)
     invariant moves.is_empty() == every earlier in 0..at { not is_waiting(start, earlier) }
     invariant every move in moves { move.at < at }
+
+    // The two main claims hold for the part of the list that has had its turn.
     invariant only_delivers(start, moves)
     invariant misses_none(start, moves, at)
 
