@@ -137,6 +137,15 @@ or never ends, and only settling is proved to end.
 - Catching up with a game from another tab leads where resuming it would, and leaves this tab's
   turn and those before it for Undo.
 
+**Deliver** (delivery.stet)
+
+- A press makes no transfer exactly when no parcel is waiting.
+- Each of its transfers is allowed by the rules, and delivers a parcel that was waiting before the
+  press. They're in the order of the list, and none follows a win.
+- A waiting parcel is passed over only if it's no longer waiting when its turn comes.
+- Afterwards, every parcel is as it was, or has gone from a basket to the neighbor who wants it. So
+  nothing is loaded, and no mere weight leaves its basket or its window.
+
 **Par, hints and dead ends** (search.stet, advice.stet, far_houses.stet, house.stet)
 
 - The search finds a win whenever there is one, by either kind of window, and no win is shorter.
@@ -164,8 +173,8 @@ shows and saves what they return, is only tested.
 - The pars of the twelve set houses and the Lane's eight, which are written by hand. Each is
   compared with the proved search, and with a plain model of the game that shares none of its code.
 - That the claims say what the rules mean. That model agrees with the search at every position of
-  houses 1 to 40, dead ends included, and with the advice at every position of houses 1 to 16. It
-  agrees with both at every position in the Lane.
+  houses 1 to 40, dead ends included, and with the advice and Deliver at every position of houses 1
+  to 16. It agrees with all three at every position in the Lane.
 - That no house in the Lane can be won without its shared windows, and that the street has none.
 - That a number opens the house that it always has. The tests pin houses 1 to 500, the houses of the
   day for 2027 and 111 more, and check that the page makes three of them as they do.
@@ -180,6 +189,9 @@ shows and saves what they return, is only tested.
   or its history.
 - The buttons and keys, including Back up after Restart, Redo and a reload, choosing between two
   transfers, a long touch, and the guard against a double click.
+- That the page makes the transfers of a press of Deliver, and counts, saves and shares them, and
+  that a double click or a held key is one press.
+- That house 12 and its buttons fit a phone, and that the map's Close button stays in view.
 - Everything that's drawn or said. Page tests read back the baskets, stops, parcels, weights, scores
   and sentences, and check that the drawn rope keeps its length in each frame of a move.
 
@@ -200,7 +212,7 @@ It's all in site/src. A file's tests and styles are beside it.
 
 | Files | What they have |
 |-|-|
-| rope, parcel, move, building, turn, timeline | The rules, and the history for Undo |
+| rope, parcel, move, building, delivery, turn, timeline | The rules, and the history for Undo |
 | house, first_houses, far_houses, lane_houses, street | The puzzles |
 | search, advice, words, progress | Shortest routes, hints, sentences and scores |
 | layout, pose, playback | Where things are drawn, from frame to frame |
