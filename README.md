@@ -104,8 +104,9 @@ Deliver makes several transfers with one press.
 
 ## What's proved
 
-These hold for any row of baskets and any transfers. A proof says nothing about a call that panics
-or never ends, and only settling is proved to end.
+These hold for any row of baskets and any transfers. The proofs cover the rules. That the page
+applies them to the right house and game, and shows and saves their answers, is only tested. A proof
+also says nothing about a call that panics or never ends, and only settling is proved to end.
 
 **The rope and a transfer** (rope.stet, building.stet)
 
@@ -115,15 +116,14 @@ or never ends, and only settling is proved to end.
   friction.
 - After a transfer, every basket that sank outweighs every basket that rose by more than the
   friction.
-- The pulls that a transfer lists account for all the movement, and are in order. Given where the
-  earlier ones left the baskets, each pairs the heaviest with room to sink and the lightest with
-  room to rise, with ties going to the left, and ends with one of them at a stop.
+- Baskets move only in pairs, one pair after another. Each time, the heaviest with room to sink
+  lifts the lightest with room to rise, until one of them meets a stop. Ties go to the left.
 - A transfer succeeds exactly when the basket and the window are level, and the window is the
   basket's own or a shared one on its right. That parcel changes sides at that floor, and no other
   parcel is loaded, unloaded or moved to another window. A transfer that's refused changes nothing.
 - No parcel is lost or doubled, and one changes columns only between a shared window and the basket
   on its left, while they're level.
-- The transfers that are listed for a parcel are exactly those that the rules allow it.
+- The transfers that are offered for a parcel are exactly those that the rules allow it.
 - A house counts as solved exactly when every wanted parcel is at its own window, in that column.
 
 **A game** (turn.stet, timeline.stet)
@@ -134,39 +134,40 @@ or never ends, and only settling is proved to end.
   as many transfers as it's asked to.
 - An unfinished game that's resumed from its list of transfers is just as it was left. A list that
   was tampered with is replayed until a transfer is refused or would win.
-- Catching up with a game from another tab leads where resuming it would, and leaves this tab's
-  turn and those before it for Undo.
+- Catching up with another tab's saved game leads where resuming it would. Undo can still get back
+  to where this tab was, and to everything before that. A win leaves no saved game, so catching up
+  with one leads to the house's start.
 
 **Deliver** (delivery.stet)
 
 - A press makes no transfer exactly when no parcel is waiting.
 - Each of its transfers is allowed by the rules, and delivers a parcel that was waiting before the
   press. They're in the order of the list, and none follows a win.
-- A waiting parcel is passed over only if it's no longer waiting when its turn comes.
+- A waiting parcel is passed over only if it's no longer waiting when its turn comes. So a press
+  may leave one aboard, even where another order would have won (see the open question).
 - Afterwards, every parcel is as it was, or has gone from a basket to the neighbor who wants it. So
   nothing is loaded, and no mere weight leaves its basket or its window.
 
 **Par, hints and dead ends** (search.stet, advice.stet, far_houses.stet, house.stet)
 
-- The search finds a win whenever there is one, by either kind of window, and no win is shorter.
-- A made-up house can be solved in its par, and in no fewer transfers.
+- The search behind par and hints finds a shortest win whenever there is one, counting transfers
+  through shared windows too.
+- A made-up house's par is the fewest transfers that solve it. That it has a solution is checked
+  each time it's made, and the pars of the set houses are only tested.
 - A hint is the first transfer of a shortest win, and its count of those that are left is right.
-- The advice is to back up exactly when no win is possible any more, and it goes back to the latest
-  position that can be won.
+- A position is called a dead end exactly when no win is possible any more. Back up then leads to
+  the latest position that can be won.
 - A win in par earns three stars, one in up to half as many again, rounded up, earns two, and any
   other earns one.
 
 **Scores** (progress.stet)
 
 - Recording a win makes its transfers the best score, unless that was already fewer, and clears the
-  saved game. Recording an unfinished game keeps its transfers and the way that each went, and
-  leaves the best score alone.
-- It never loses a best score or makes it worse, and changes no other house and no setting. So
-  recording a game in the Lane alters nothing of the street's.
+  saved game. Recording an unfinished game keeps exactly its transfers, and leaves the best score
+  alone.
+- Recording never loses a best score or makes it worse, and changes no other house and no setting.
+  So recording a game in the Lane alters nothing of the street's.
 - Noting which house is open makes it the one to come back to, and changes no score or game.
-
-The proofs stop at those functions. That the page calls them with the right house and turn, and
-shows and saves what they return, is only tested.
 
 ## What's only tested
 
