@@ -50,3 +50,57 @@ All of it was on the built page in Chromium, with touch emulated.
   has huge numbers.
 - Today's house on both sides of the date line, house 12 at three phone sizes, and the map from
   lane 8.
+
+## 2027-01-09, at 91d3e06, a second look
+
+**One bug found.** It's a panic that takes awkward timing, and loses nothing.
+
+### The bug
+
+**Going Back with a finger on a parcel panics.**
+
+- **Input.** On a touch screen, win house 1 and tap Next house. In house 2, put a finger on the
+  brick, or on its button. Within 400 ms, and with the finger still down, use the browser's Back. A
+  thumb that brushes a parcel while the other hand presses Back would do it.
+- **The right answer.** House 1 opens as it does after any Back, with no error and no forecast,
+  since nothing in house 1 was touched.
+- **What the page did.** House 1 opened, and then the page said "Something went wrong." The console
+  had an uncaught "index out of range". The best score was kept, and play could go on.
+
+That happened in all four tries, with Back 100 or 300 ms after the touch. With the finger on the
+keys instead there's no panic, but house 1 shows a forecast for its bread, which nobody touched.
+Nothing goes wrong if the finger lifts in time, the touch is canceled, or Back comes after the
+forecast has shown.
+
+### For the owner
+
+**1. On a short screen, a dead end can go unseen.** At 390 by 664, about what a phone's browser
+leaves between its bars, open `?lane=2` and tap the dog. The warning is wholly below the bottom
+edge, and nothing in view says that the game can't be won. That's so in 12 of the 20 set houses, and
+in 15 on a phone that's held sideways, at 844 by 340. It isn't counted as a bug, since a scroll
+shows the warning, and the ticket only asks for 390 by 800.
+
+**2. At 400% zoom, the buttons are barely usable.** At 480 by 230 in lane 7, the title and the story
+stay put, and all the controls and the news scroll in a strip that's 19 pixels high. A button is 40.
+At 683 by 325, which is a laptop at 200%, there's room.
+
+### What was tried
+
+All of it was on the released page in Chromium, with touch emulated.
+
+- About 2,400 random clicks, taps, long touches, keys, choices on the map, Backs and Forwards, many
+  in the middle of a move. At 150 points the picture and the list matched a fresh load of the saved
+  game, so nothing lingered from another house.
+- With reduced motion, what comes to lie under each winning button of the set houses, at three
+  sizes. Next house can, as in lane 1 on a phone. There a double click or a double tap stayed at the
+  win, though two taps half a second apart went on.
+- A double click or tap at every place in the Lane where a parcel has two transfers, at six sizes.
+  None made the choice for the player, and the menu stayed on the screen.
+- The menu with the focus coming from Undo, Hint or Houses, and tooltips after a transfer or Undo.
+- Keys after the focused button is disabled or goes, the number pad, and other keyboard layouts.
+  The keys go by character, so French digits need Shift, and Russian letters do nothing.
+- That the sounds start and can be turned off, both settings across tabs, and two tabs that take
+  turns at different houses.
+- 22 odd addresses, dark mode, forced colors, and nine more sizes of window.
+- Opening each of 2027's houses of the day. The slowest took 0.8 s, with the processor slowed
+  fourfold.
