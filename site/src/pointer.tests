@@ -1,5 +1,5 @@
 import test_tabs { BrowserTab, css, open_blank_tab, wait }
-import ./reading { floor_of, score }
+import ./reading { floor_of, play, score }
 
 with test_tabs
 
@@ -80,4 +80,69 @@ test "the help tells a touch player how to see a forecast" {
   tab.resize(375, 760)
   tab.tap("How to play")
   expect tab.has_text(css("dialog"), "On a touch screen, touch and hold it or its button")
+}
+
+// House 1 has been won, and house 2 is open.
+fn open_next_house() -> BrowserTab {
+  tab = open_on_touch_screen("/")
+  tab.set_frame_rate(4)
+  play(tab, "bread bread")
+  tab.tap("Next house")
+  wait(1s)
+  tab
+}
+
+test "a finger that stays down across Back asks for no forecast in the other house" {
+  set_time_limit(120s)
+  tab = open_next_house()
+  item = each("brick", "keys")
+  tab.finger_down(each("Load the {item}", css(".parcel.{item} .reach")), 10.0, 10.0)
+  wait(100ms)
+  tab.back()
+  wait(1s)
+  tab.finger_up()
+  wait(600ms)
+  expect tab.address() == "/?house=1" and score(tab) == ["0", "2", "2"]
+  expect not tab.is_visible("Forecast") and tab.count(css(".forecast")) == 0
+}
+
+type Means = finger | mouse | space
+
+fn put_down(tab: BrowserTab, means: Means, target: Str) {
+  match means {
+    :finger => tab.finger_down(target, 10.0, 10.0)
+    :mouse => {
+      tab.point_at(target, 10.0, 10.0)
+      tab.pointer_down()
+    }
+    :space => {
+      tab.focus(target)
+      tab.key_down("space")
+    }
+  }
+}
+
+fn let_go(tab: BrowserTab, means: Means) {
+  match means {
+    :finger => tab.finger_up()
+    :mouse => tab.pointer_up()
+    :space => tab.key_up("space")
+  }
+}
+
+test "a press that's let go just after Back makes no transfer, and the next one does" {
+  set_time_limit(120s)
+  (tab, means) = (open_next_house(), Means.all[each(0..3)])
+  put_down(tab, means, "Load the keys")
+  wait(100ms)
+  tab.back()
+  wait(100ms)
+  let_go(tab, means)
+  wait(1s)
+  expect score(tab) == ["0", "2", "2"] and floor_of(tab, ".parcel.bread") == 5.0
+  tab.forward()
+  expect score(tab) == ["0", "3"]
+  put_down(tab, means, "Load the keys")
+  let_go(tab, means)
+  expect score(tab) == ["1", "3"]
 }
