@@ -146,3 +146,105 @@ test "a press that's let go just after Back makes no transfer, and the next one 
   let_go(tab, means)
   expect score(tab) == ["1", "3"]
 }
+
+// Houses 11 and 12 both have a game in a dead end with a parcel waiting, so that there's something
+// for each control to do. Back leads from house 12 to house 11.
+fn open_two_games() -> BrowserTab {
+  tab = open_on_touch_screen("/?house=1")
+  tab.set_frame_rate(4)
+  games = `[[11,{"route":[5,1,0]}],[12,{"route":[5,0,2,3,2,3]}]]`
+  tab.store(:local, "progress", "\{\"visits\":{games},\"has_sound\":false}")
+  tab.visit("/?house=11")
+  tab.click("Houses")
+  tab.click(css("nav a[href='?house=12']"))
+  wait(1s)
+  tab
+}
+
+type Exit = back | forward | map
+
+// Begins a press in one house and ends it in the other, where it has to change nothing that's shown
+// or saved. It leaves the tab in house 12 again.
+fn expect_no_effect(tab: BrowserTab, exit: Exit, begin: fn(), end: fn()) {
+  if exit == :forward { tab.back() }
+  address = tab.address()
+  begin()
+  wait(100ms)
+  match exit {
+    :back => tab.back()
+    :forward => tab.forward()
+    :map => {
+      tab.press("s")
+      tab.press_in(css("nav a[href='?house=11']"), "enter")
+    }
+  }
+
+  expect tab.address() != address
+  (opened, kept) = (tab.screen(), tab.stored(:local, "progress"))
+  end()
+  wait(1s)
+  expect tab.screen() == opened and tab.stored(:local, "progress") == kept
+  expect tab.count(css(".forecast")) == 0
+  if exit == :back { tab.forward() }
+  if exit == :map { tab.back() }
+}
+
+const controls: List<Text> = [
+  ".parcel.dog .reach",
+  "li:nth-child(1) button",
+  "li:nth-child(6) button",
+  ".tools button:nth-child(1)",
+  ".tools button:nth-child(3)",
+  ".tools button:nth-child(4)",
+  ".tools button:nth-child(5)",
+  ".dead-end button",
+  ".setting input",
+]
+
+test "whatever is pressed, and however the house changes, it does nothing in the other house" {
+  set_time_limit(120s)
+  (means, exit, time) = (Means.all[each(0..3)], Exit.all[each(0..3)], each(100ms, 1s))
+  tab = open_two_games()
+
+  // A parcel in the picture can't take the focus.
+  for control in controls[if means == :space { 1 } else { 0 }..] {
+    expect_no_effect(
+      tab,
+      exit,
+      () => put_down(tab, means, css(control)),
+      () => {
+        wait(time)
+        let_go(tab, means)
+      },
+    )
+  }
+}
+
+test "nor does a key that goes on repeating there" {
+  set_time_limit(120s)
+  (key, exit) = (each("1", "d", "z", "r", "h", "enter"), Exit.all[each(0..2)])
+  tab = open_two_games()
+  tab.focus("Undo")
+  expect_no_effect(
+    tab,
+    exit,
+    () => tab.key_down(key),
+    () => {
+      tab.key_repeat(key)
+      tab.key_up(key)
+    },
+  )
+}
+
+test "nor does the second half of a slow double click" {
+  set_time_limit(120s)
+  tab = open_two_games()
+  for control in controls {
+    expect_no_effect(
+      tab,
+      :back,
+      () => tab.click("Hint"),
+      () => tab.fire_event(css(control), "click", detail: "2"),
+    )
+  }
+}
