@@ -33,7 +33,8 @@ Click a glowing parcel, or its button, to move it between a basket and the windo
 left. Point at it first to see where the baskets would go, or on a touch screen, touch and hold it,
 which makes no transfer. The keys 1 to 6 move parcels too, and `?` lists the other keys. A double
 click is one transfer at most, at whatever speed your system allows for one. So is a key that's held
-down, but every separate press of a key counts.
+down, but every separate press of a key counts. A press belongs to the house where it began, so a
+finger, a mouse button or a key that's still down when another house opens does nothing there.
 
 Deliver, or the key D, hands over every parcel that's hanging beside its neighbor, and the news
 names them. Each counts as a transfer. A double click or a held key is one press, and the button is
@@ -190,6 +191,8 @@ also says nothing about a call that panics or never ends, and only settling is p
   or its history.
 - The buttons and keys, including Back up after Restart, Redo and a reload, choosing between two
   transfers, a long touch, and the guard against a double click.
+- That a press which began in one house does nothing in another, so a transfer is made only in the
+  house where it was asked for.
 - That the page makes the transfers of a press of Deliver, and counts, saves and shares them, and
   that a double click or a held key is one press.
 - That house 12 and its buttons fit a phone, and that the map's Close button stays in view.
@@ -217,7 +220,7 @@ It's all in site/src. A file's tests and styles are beside it.
 | house, first_houses, far_houses, lane_houses, street | The puzzles |
 | search, advice, words, progress | Shortest routes, hints, sentences and scores |
 | layout, pose, playback | Where things are drawn, from frame to frame |
-| game, coach, saved, commands, pointer, sounds | The page's state |
+| game, coach, saved, commands, pointer, strays, sounds | The page's state |
 | scene, scenery, rigging, cargo, item_art | The picture |
 | app, panel, choice, stars, street_map, help | The rest of the page |
 

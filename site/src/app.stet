@@ -11,6 +11,7 @@ import ./panel { Heading, Panel }
 import ./pointer
 import ./saved
 import ./scene { Scene }
+import ./strays
 import ./street_map { StreetMap }
 
 type Overlay = street | help
@@ -41,6 +42,7 @@ fn hear_key(key: KeyEvent) {
 
 view Page() {
   <main
+    on.mount={strays.start_dropping()}
     on.keydown={hear_key(event)}
     on.pointerup={pointer.release()}
     on.pointercancel={pointer.release()}

@@ -16,9 +16,10 @@ pub fn release() { hold.stop() }
 action hold(target: Target) {
   restart if running
 
+  address = game.house.address
   await sleep(400ms)
   @is_held = true
-  game.ask_for_forecast(target)
+  if game.house.address == address { game.ask_for_forecast(target) }
 }
 
 // A long touch would otherwise open the browser's own menu.

@@ -190,7 +190,7 @@ fn expect_no_effect(tab: BrowserTab, exit: Exit, begin: fn(), end: fn()) {
 }
 
 const controls: List<Text> = [
-  ".parcel.dog .reach",
+  ".parcel.dog",
   "li:nth-child(1) button",
   "li:nth-child(6) button",
   ".tools button:nth-child(1)",
@@ -247,4 +247,26 @@ test "nor does the second half of a slow double click" {
       () => tab.fire_event(css(control), "click", detail: "2"),
     )
   }
+}
+
+test "a parcel that's being dragged doesn't become one of the other house's" {
+  tab = open_next_house()
+  put_down(tab, :mouse, css(".parcel.keys"))
+  tab.back()
+  tab.point_at(css("h2"), 10.0, 10.0)
+  expect tab.count(css(".forecast")) == 0
+  tab.pointer_up()
+  tab.hover(css(".parcel.bread"))
+  expect tab.count(css(".forecast")) == 5 and score(tab) == ["0", "2", "2"]
+}
+
+test "a press does nothing in a house that Back has to load afresh" {
+  set_time_limit(120s)
+  (tab, means) = (open_on_touch_screen("/?house=1"), Means.all[each(0..3)])
+  tab.visit("/?house=2")
+  put_down(tab, means, "Load the keys")
+  tab.back()
+  let_go(tab, means)
+  wait(1s)
+  expect score(tab) == ["0", "2"]
 }
