@@ -60,3 +60,13 @@ test "at 400% zoom, each of lane 7's buttons can be scrolled into view, and so c
   set_time_limit(120s)
   open("/?lane=7", (480, 230), has_touch: false).expect_all_reachable()
 }
+
+test "in a window of any shape, every control can be scrolled into view, and its words fit it" {
+  set_time_limit(120s)
+  size = each((320, 200), (480, 230), (568, 320), (844, 340), (540, 520), (320, 480), (1280, 600))
+
+  // These have the most parcels in the street, and the most buttons in the Lane.
+  screen = open(each("/?house=12", "/?lane=7"), size)
+  screen.expect_all_reachable()
+  expect not screen.tab.overflows_horizontally(css("button, li"))
+}
