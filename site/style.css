@@ -27,6 +27,14 @@ main {
   height: 100dvh;
 }
 
+main > section { overflow-y: auto }
+
 @media (max-width: 52rem) and (orientation: portrait) {
-  main { grid-template: "heading" auto "stage" auto "panel" 1fr / minmax(0, 1fr); height: auto; min-height: 100dvh }
+  main { grid-template: "heading" auto "stage" auto "panel" 1fr / minmax(0, 1fr) }
+}
+
+/* In a narrow or a short window it's the page that scrolls, so the heading goes with the controls. */
+@media (max-width: 52rem) and (orientation: portrait), (max-height: 32rem) {
+  main { height: auto; min-height: 100dvh }
+  main > section { overflow-y: visible }
 }

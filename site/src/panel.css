@@ -6,7 +6,7 @@ h2 { font-size: 1.7rem; line-height: 1.15 }
 h2 small { font-size: inherit; font-weight: 400; color: var(--muted-foreground) }
 .story { color: var(--muted-foreground); font-size: 0.95rem; line-height: 1.4 }
 
-section { grid-area: panel; display: flex; flex-direction: column; gap: 0.75rem; padding: 0.85rem 1.4rem 1rem; overflow-y: auto }
+section { grid-area: panel; display: flex; flex-direction: column; gap: 0.75rem; padding: 0.85rem 1.4rem 1rem }
 
 dl { display: flex; gap: 1.5rem; padding: 0.4rem 0; border-block: 1px solid var(--border) }
 dl div { display: flex; align-items: baseline; gap: 0.45rem }
@@ -72,4 +72,12 @@ h3 { margin: 0; font-size: 1.4rem }
   .wanted { display: block; flex: 1; font-size: 0.72rem; line-height: 1.15; text-align: center }
   kbd { display: none }
   .victory { padding: 0.7rem }
+}
+
+/* Beside the picture in a narrow window, a row that's too long goes on to another line. */
+@media (max-width: 40rem) and (orientation: landscape) {
+  .masthead, dl, ul, .tools { flex-wrap: wrap }
+  h1 { flex-basis: 100% }
+  dl { gap: 0 1.5rem }
+  li { flex: 1 1 3.7rem; max-width: 5.5rem }
 }

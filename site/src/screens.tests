@@ -44,7 +44,7 @@ fn Screen.expect_all_reachable(self) {
   var seen = @controls_in_view()
   for _ in 0..40 {
     if not seen.has(false) { break }
-    @scroll(25.0)
+    @scroll(F64(@height) / 5.0)
     for i, is_in_view in @controls_in_view() {
       if is_in_view { seen[i] = true }
     }
