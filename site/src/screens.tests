@@ -1,5 +1,6 @@
 // Tests of what's in view, and what can be reached, in a small window.
 import test_tabs { BoundingBox, BrowserTab, css, open_blank_tab, wait }
+import ./reading { score }
 
 with test_tabs
 
@@ -69,4 +70,30 @@ test "in a window of any shape, every control can be scrolled into view, and its
   screen = open(each("/?house=12", "/?lane=7"), size)
   screen.expect_all_reachable()
   expect not screen.tab.overflows_horizontally(css("button, li"))
+}
+
+fn Screen.shows_warning(self) -> Bool {
+  @in_view("main > section", ".dead-end, .dead-end button") == [true, true]
+}
+
+test "on a phone either way up, lane 2's dead end is on the screen until it's backed out of" {
+  screen = open("/?lane=2", each((390, 664), (844, 340)))
+  tab = screen.tab
+  tab.tap(each(css(".parcel.dog"), "Load the dog"))
+  wait(1s)
+  expect screen.shows_warning()
+  tab.tap("Back up 1")
+  wait(1s)
+  expect score(tab) == ["0", "8"] and tab.count(css(".dead-end")) == 0
+  tab.tap("Warn me at dead ends")
+  tab.tap("Load the dog")
+  wait(1s)
+  expect score(tab) == ["1", "8"] and tab.count(css(".dead-end")) == 0
+}
+
+test "a double click on the dog or its button leaves one transfer, and the warning" {
+  screen = open("/?lane=2", each((390, 664), (844, 340)))
+  screen.tab.double_click(each(css(".parcel.dog"), "Load the dog"))
+  wait(1s)
+  expect score(screen.tab) == ["1", "8"] and screen.shows_warning()
 }
