@@ -1,5 +1,7 @@
 // Tests of what's in view, and what can be reached, in a small window.
+import json
 import test_tabs { BoundingBox, BrowserTab, css, open_blank_tab, wait }
+import ./house { Address }
 import ./reading { score }
 
 with test_tabs
@@ -26,12 +28,19 @@ fn is_inside(box: BoundingBox, frame: BoundingBox) -> Bool {
 }
 
 // Whether each match of the selector in `part` is wholly in view. A part that scrolls cuts off
-// what's outside it.
+// what's outside it, and a warning hides what's under it.
 fn Screen.in_view(self, part: Str, selector: Str) -> List<Bool> {
   window = BoundingBox { x: 0.0, y: 0.0, width: F64(@width), height: F64(@height) }
   frame = @tab.bounding_box(css(part))
-  @tab.bounding_boxes(css("{part} :is({selector})"))
-    .map(box => is_inside(box, window) and is_inside(box, frame))
+  (covers, on_top) = (@boxes(".dead-end"), @boxes(".dead-end, .dead-end *"))
+  @boxes("{part} :is({selector})").map(box => {
+    is_clear = on_top.has(box) or not covers.any(cover => cover.overlaps(box))
+    is_clear and is_inside(box, window) and is_inside(box, frame)
+  })
+}
+
+fn Screen.boxes(self, selector: Str) -> List<BoundingBox> {
+  if @tab.is_visible(css(selector)) { @tab.bounding_boxes(css(selector)) } else { [] }
 }
 
 fn Screen.controls_in_view(self) -> List<Bool> {
@@ -96,4 +105,91 @@ test "a double click on the dog or its button leaves one transfer, and the warni
   screen.tab.double_click(each(css(".parcel.dog"), "Load the dog"))
   wait(1s)
   expect score(screen.tab) == ["1", "8"] and screen.shows_warning()
+}
+
+const phones = [(390, 664), (844, 340), (390, 800)]
+
+// Opens a house with a saved game, which is given as the codes of its moves.
+fn Screen.resume(self, address: Address, route: List<Int>) {
+  progress = match address {
+    :street(number) => json.fill(`{"visits":[[?,{"route":?}]],"has_sound":false}`, number, route)
+    :lane(number) => json.fill(`{"lane_visits":[[?,{"route":?}]],"has_sound":false}`, number, route)
+  }
+
+  @tab.store(:local, "progress", progress)
+  @tab.visit("/{address.link()}")
+}
+
+// The shortest way into a dead end, in each set house that has one and in a made-up house that's as
+// tall as any.
+const dead_ends: List<(Address, List<Int>)> = [
+  (:street(2), [1]),
+  (:street(4), [0, 0, 2]),
+  (:street(5), [2, 2]),
+  (:street(6), [2]),
+  (:street(8), [2]),
+  (:street(9), [2]),
+  (:street(10), [0, 2]),
+  (:street(11), [0]),
+  (:street(12), [0]),
+  (:street(15), [2]),
+  (:lane(2), [0]),
+  (:lane(4), [0, 0]),
+  (:lane(5), [-2]),
+  (:lane(6), [3]),
+  (:lane(7), [3]),
+  (:lane(8), [2]),
+]
+
+test "in any house, and wherever the page is scrolled to, a warning appears on the screen" {
+  set_time_limit(120s)
+  (screen, is_at_bottom) = (open("/", phones[each(0..3)]), each(false, true))
+  for (address, route) in dead_ends {
+    screen.resume(address, route)
+    screen.tab.press("z")
+    wait(100ms)
+    if is_at_bottom { screen.scroll(2000.0) }
+    expect screen.tab.count(css(".dead-end")) == 0
+    screen.tab.press("y")
+    wait(100ms)
+    expect screen.shows_warning()
+  }
+}
+
+test "with a warning on the screen, every control can still be reached" {
+  set_time_limit(120s)
+  (address, key) = each(("/?house=12", "1"), ("/?lane=7", "4"))
+  screen = open(address, each((390, 664), (844, 340), (480, 230)))
+  screen.tab.press(key)
+  wait(1s)
+  expect screen.tab.is_visible("Back up 1")
+  screen.expect_all_reachable()
+}
+
+test "Back up ignores the second half of a double click or tap, though it appears right there" {
+  set_time_limit(120s)
+  (is_tap, gap) = each((true, 100ms), (true, 300ms), (false, 100ms), (false, 900ms))
+  screen = open("/?house=11", (844, 340))
+  tab = screen.tab
+
+  // The brick's button is brought to the bottom edge.
+  brick = tab.bounding_box("Load the brick")
+  screen.scroll(brick.y + brick.height - 330.0)
+  first = tab.bounding_box("Load the brick")
+  if is_tap { tab.tap("Load the brick") } else { tab.click("Load the brick") }
+  wait(gap)
+  second = tab.bounding_box("Back up 1")
+  expect second.overlaps(first)
+  if is_tap {
+    middle = (first.x + first.width / 2.0, first.y + first.height / 2.0)
+    tab.finger_down("Back up 1", middle.0 - second.x, middle.1 - second.y)
+    tab.finger_up()
+  } else {
+    tab.fire_event("Back up 1", "click", detail: "2")
+  }
+
+  wait(1s)
+  expect score(tab) == ["1", "17"] and screen.shows_warning()
+  tab.click("Back up 1")
+  expect score(tab) == ["0", "17"]
 }
