@@ -51,8 +51,9 @@ and earns three stars, and up to half as many again, rounded up, earns two. An a
 `?house=7` or `?lane=2` opens the same house for anyone. If it has a good number for both, the
 street's wins, and with neither it reopens the house that you were last at.
 
-In a short window, the title and the story scroll away with the controls, and the picture stays
-beside them.
+Where a dead end's warning would be off the screen, it stays at the screen's edge, and the controls
+scroll under it. The second half of a double click never presses Back up. In a short window, the
+title and the story scroll away with the controls, and the picture stays beside them.
 
 Your browser keeps your best score and one unfinished game for each house. It doesn't keep what Redo
 would bring back, or a game that you restarted, so those go when you reload or leave the house. Two
@@ -200,6 +201,8 @@ also says nothing about a call that panics or never ends, and only settling is p
   that a double click or a held key is one press.
 - That house 12 and its buttons fit a phone, and that the map's Close button stays in view.
 - That every control can be scrolled wholly into view, in windows as small as 320 by 200.
+- That a warning is wholly on the screen at 390 by 664, 390 by 800 and 844 by 340, in each set house
+  and a made-up one, and that the second half of a double click or tap doesn't press Back up.
 - Everything that's drawn or said. Page tests read back the baskets, stops, parcels, weights, scores
   and sentences, and check that the drawn rope keeps its length in each frame of a move.
 

@@ -46,6 +46,13 @@ h3 { margin: 0; font-size: 1.4rem }
 .tools { display: flex; gap: 0.4rem }
 .tools button { flex: 1; flex-direction: column; gap: 0.1rem; height: auto; padding: 0.3rem 0.2rem 0.2rem; font-size: 0.8rem; line-height: 1.2 }
 
+/* This stops at the window's edge, over whatever is there, so it's seen without anything moving.
+   It leaves half the window for the controls to scroll through. */
+.dead-end { position: sticky; inset-block: 0.3rem; z-index: 1; flex: none; max-height: 50dvh; overflow-y: auto }
+
+/* The keyboard's focus scrolls a button clear of it. */
+section:has(.dead-end) :is(.ways, .tools) button { scroll-margin-bottom: 5rem }
+
 .dead-end { display: flex; align-items: center; gap: 0.75rem; padding: 0.6rem 0.85rem; border-radius: var(--radius); background: light-dark(#fde0d7, #4d261c); font-size: 0.9rem; line-height: 1.3 }
 .dead-end button { flex: none; background: var(--background) }
 .setting { margin-top: auto; color: var(--muted-foreground); font-size: 0.85rem }
