@@ -193,3 +193,42 @@ test "Back up ignores the second half of a double click or tap, though it appear
   tab.click("Back up 1")
   expect score(tab) == ["0", "17"]
 }
+
+// Whether this sentence is wholly on the screen, with nothing over it.
+fn Screen.says(self, sentence: Str) -> Bool {
+  at = @tab.texts(css("main > section p")).find(sentence) else return false
+  @in_view("main > section", "p")[at]
+}
+
+test "at 390 by 800, house 12 says why the bread is aboard, under its picture and every button" {
+  set_time_limit(120s)
+  screen = open("/?house=12", (390, 800), has_touch: each(true, false))
+  for key in "6 1 3 4 1 5 6 2 5 3 1 5 6 2 5 6 5 d".words() { screen.tab.press(key) }
+  wait(1s)
+  expect score(screen.tab) == ["19", "20"] and screen.tab.is_visible("Back up 1")
+  expect screen.says("Violet moved away before the bread could be delivered.")
+  expect screen.shows_warning() and screen.in_view("main", ".stage") == [true]
+  expect not screen.in_view("main", "button").has(false)
+}
+
+test "at 390 by 664, house 11 says why the fish is aboard, with or without a warning" {
+  set_time_limit(120s)
+  (screen, is_warned) = (open("/?house=11", (390, 664)), each(true, false))
+  tab = screen.tab
+  if not is_warned { tab.tap("Warn me at dead ends") }
+  for item in ["brick", "fish", "dog"] {
+    tab.tap(css(".parcel.{item}"))
+    wait(1s)
+  }
+
+  tab.tap("Deliver")
+  wait(1s)
+  expect score(tab) == ["4", "17"] and tab.is_visible("Back up 4") == is_warned
+
+  // The tap had to scroll down to Deliver.
+  for pixels in [0.0, -2000.0] {
+    screen.scroll(pixels)
+    expect screen.says("Yellow moved away before the fish could be delivered.")
+    expect not is_warned or screen.shows_warning()
+  }
+}
