@@ -232,3 +232,44 @@ test "at 390 by 664, house 11 says why the fish is aboard, with or without a war
     expect not is_warned or screen.shows_warning()
   }
 }
+
+// Games where a press passes over parcels, and how many. No set house has more than one, and a
+// made-up house has just three errands, of which the first that's waiting is always delivered.
+const passes: List<(Address, List<Int>, Int)> = [
+  (:street(10), [0, 1, 2, 3], 1),
+  (:street(11), [5, 1, 0], 1),
+  (:street(12), [5, 0, 2, 2, 3, 4, 5], 1),
+  (:street(16), [2, 4, 3, 0, 4, 1], 1),
+  (:street(453), [1, 4, 2, 0, 3, 4], 2),
+]
+
+test "wherever the page is scrolled to, each parcel that's passed over is explained on the screen" {
+  set_time_limit(120s)
+  (screen, is_warned) = (open("/", phones[each(0..3)]), each(true, false))
+  tab = screen.tab
+  for (address, route, count) in passes {
+    screen.resume(address, route)
+    if not is_warned { tab.click("Warn me at dead ends") }
+    for pixels in [-2000.0, 2000.0] {
+      screen.scroll(pixels)
+      tab.press("d")
+      wait(200ms)
+      sentences = tab.texts(css("main > section p")).filter(it => it.contains("moved away before"))
+      expect sentences.size == count and sentences.all(it => screen.says(it))
+      expect tab.count(css(".dead-end")) == 0 or screen.shows_warning()
+      while score(tab)[0] != "{route.size}" { tab.press("z") }
+      expect not tab.has_text(css("main > section"), "moved away before")
+    }
+  }
+}
+
+test "with a warning and two explanations on the screen, every control can still be reached" {
+  set_time_limit(120s)
+  screen = open("/", each((390, 664), (844, 340), (480, 230)))
+  (address, route, _) = passes[4]
+  screen.resume(address, route)
+  screen.tab.press("d")
+  wait(1s)
+  expect screen.tab.count(css(".dead-end")) == 1
+  screen.expect_all_reachable()
+}
