@@ -37,7 +37,8 @@ down, but every separate press of a key counts. A press belongs to the house whe
 finger, a mouse button or a key that's still down when another house opens does nothing there.
 
 Deliver, or the key D, hands over every parcel that's hanging beside its neighbor, and the news
-names them. Each counts as a transfer. A double click or a held key is one press, and the button is
+names them. Each counts as a transfer. If one is carried away before its turn, a sentence above the
+news says so until the next change. A double click or a held key is one press, and the button is
 disabled while nothing is waiting.
 
 In the Lane, a shared window has two colors and a sill that points both ways. A parcel that has two
@@ -51,9 +52,10 @@ and earns three stars, and up to half as many again, rounded up, earns two. An a
 `?house=7` or `?lane=2` opens the same house for anyone. If it has a good number for both, the
 street's wins, and with neither it reopens the house that you were last at.
 
-Where a dead end's warning would be off the screen, it stays at the screen's edge, and the controls
-scroll under it. The second half of a double click never presses Back up. In a short window, the
-title and the story scroll away with the controls, and the picture stays beside them.
+Where a dead end's warning or Deliver's explanation would be off the screen, it stays at the
+screen's edge, and the controls scroll under it. The second half of a double click never presses
+Back up. In a short window, the title and the story scroll away with the controls, and the picture
+stays beside them.
 
 Your browser keeps your best score and one unfinished game for each house. It doesn't keep what Redo
 would bring back, or a game that you restarted, so those go when you reload or leave the house. Two
@@ -203,6 +205,7 @@ also says nothing about a call that panics or never ends, and only settling is p
 - That every control can be scrolled wholly into view, in windows as small as 320 by 200.
 - That a warning is wholly on the screen at 390 by 664, 390 by 800 and 844 by 340, in each set house
   and a made-up one, and that the second half of a double click or tap doesn't press Back up.
+- That at those sizes each parcel which Deliver passes over is explained on the screen.
 - Everything that's drawn or said. Page tests read back the baskets, stops, parcels, weights, scores
   and sentences, and check that the drawn rope keeps its length in each frame of a move.
 

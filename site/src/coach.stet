@@ -42,6 +42,12 @@ pub live steps_back: Int? = if not game.is_moving and @advice is some(:back_up(c
   none
 }
 
+pub live why_aboard: List<Text> = if game.just_delivered is some(count) {
+  words.why_aboard(game.timeline, count)
+} else {
+  []
+}
+
 pub live news: List<Text> = match (game.question, @advice) {
   (some(:refused(at)), _) => [words.why_refused(game.building, at)]
   (some(:forecast(target)), _) => words.preview(game.building, game.moves_for(target))

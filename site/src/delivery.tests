@@ -225,12 +225,13 @@ test "in lane 2, Deliver waits for the right column, and then opens no menu" wit
   expect news(tab)[0] == "Keys delivered to Blue 3."
 }
 
-test "in house 11, the news says why the fish wasn't delivered with the dog" with test_tabs {
+test "in house 11, the page says why the fish wasn't delivered with the dog" with test_tabs {
   tab = open_after("/?house=11", "6 2 1 d")
   expect places(tab)[..2] == ["Delivered to floor 1", "In Yellow, wanted on floor 6"]
   expect score(tab) == ["4", "17"] and tab.is_disabled("Deliver")
-  expect news(tab)[..2]
-    == ["Dog delivered to floor 1.", "Yellow moved away before the fish could be delivered."]
+  expect news(tab)[0] == "Dog delivered to floor 1."
+  expect tab.texts(css("[aria-live] p"))
+    == ["Yellow moved away before the fish could be delivered."]
 }
 
 test "the news of a press outlasts an idle D, but not another tab's move" with test_tabs {

@@ -46,14 +46,16 @@ h3 { margin: 0; font-size: 1.4rem }
 .tools { display: flex; gap: 0.4rem }
 .tools button { flex: 1; flex-direction: column; gap: 0.1rem; height: auto; padding: 0.3rem 0.2rem 0.2rem; font-size: 0.8rem; line-height: 1.2 }
 
-/* This stops at the window's edge, over whatever is there, so it's seen without anything moving.
-   It leaves half the window for the controls to scroll through. */
-.dead-end { position: sticky; inset-block: 0.3rem; z-index: 1; flex: none; max-height: 50dvh; overflow-y: auto }
+/* These stop at the window's edge, over whatever is there, so they're seen without anything moving.
+   They leave half the window for the controls to scroll through. */
+.notices { position: sticky; inset-block: 0.25rem; z-index: 1; flex: none; max-height: 50dvh; overflow-y: auto; border-radius: var(--radius); font-size: 0.9rem; line-height: 1.3 }
+.notices:not(:has(p)) { position: absolute }
 
-/* The keyboard's focus scrolls a button clear of it. */
-section:has(.dead-end) :is(.ways, .tools) button { scroll-margin-bottom: 5rem }
+/* The keyboard's focus scrolls a button clear of them. */
+section:has(.notices p) :is(.ways, .tools) button { scroll-margin-bottom: 7rem }
 
-.dead-end { display: flex; align-items: center; gap: 0.75rem; padding: 0.6rem 0.85rem; border-radius: var(--radius); background: light-dark(#fde0d7, #4d261c); font-size: 0.9rem; line-height: 1.3 }
+.why-aboard p { padding: 0.25rem 0.85rem; background: light-dark(#fff1cf, #3d3220) }
+.dead-end { display: flex; align-items: center; gap: 0.75rem; padding: 0.6rem 0.85rem; background: light-dark(#fde0d7, #4d261c) }
 .dead-end button { flex: none; background: var(--background) }
 .setting { margin-top: auto; color: var(--muted-foreground); font-size: 0.85rem }
 
@@ -81,9 +83,16 @@ section:has(.dead-end) :is(.ways, .tools) button { scroll-margin-bottom: 5rem }
   .victory { padding: 0.7rem }
 }
 
+/* Both notices have to fit under house 12's buttons on a phone, and under the story on its side. */
+@media (max-width: 52rem), (max-height: 32rem) {
+  .dead-end { padding-block: 0.3rem }
+  .why-aboard { font-size: 0.8rem }
+}
+
 /* Beside the picture in a narrow window, a row that's too long goes on to another line. */
 @media (max-width: 40rem) and (orientation: landscape) {
-  .masthead, dl, ul, .tools { flex-wrap: wrap }
+  .masthead, dl, ul, .tools, .dead-end { flex-wrap: wrap }
+  .dead-end { gap: 0.2rem; font-size: 0.8rem }
   h1 { flex-basis: 100% }
   dl { gap: 0 1.5rem }
   li { flex: 1 1 3.7rem; max-width: 5.5rem }

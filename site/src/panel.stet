@@ -45,7 +45,7 @@ pub view Panel(on.open_map) {
       </ul>
     }
     <Tools/>
-    if coach.steps_back is some(count) { <DeadEnd count={count}/> }
+    <Notices/>
     <div class="news" role="status">
       for i, line in coach.news key i { <p>{line}</p> }
     </div>
@@ -82,6 +82,16 @@ view Tools() {
     >
       <Icon name={icons.package_check}/>"Deliver"
     </button>
+  </div>
+}
+
+// What a player has to see without scrolling.
+view Notices() {
+  <div class="notices">
+    if coach.steps_back is some(count) { <DeadEnd count={count}/> }
+    <div class="why-aboard" aria-live="polite">
+      for i, line in coach.why_aboard key i { <p>{line}</p> }
+    </div>
   </div>
 }
 

@@ -28,13 +28,18 @@ fn is_inside(box: BoundingBox, frame: BoundingBox) -> Bool {
 }
 
 // Whether each match of the selector in `part` is wholly in view. A part that scrolls cuts off
-// what's outside it, and a warning hides what's under it.
+// what's outside it, and the notices hide what's under them.
 fn Screen.in_view(self, part: Str, selector: Str) -> List<Bool> {
   window = BoundingBox { x: 0.0, y: 0.0, width: F64(@width), height: F64(@height) }
   frame = @tab.bounding_box(css(part))
-  (covers, on_top) = (@boxes(".dead-end"), @boxes(".dead-end, .dead-end *"))
+  (covers, on_top) = (@boxes(".notices:has(p)"), @boxes(".notices :is({selector})"))
   @boxes("{part} :is({selector})").map(box => {
-    is_clear = on_top.has(box) or not covers.any(cover => cover.overlaps(box))
+    is_clear = covers.all(cover => if on_top.has(box) {
+      is_inside(box, cover)
+    } else {
+      not cover.overlaps(box)
+    })
+
     is_clear and is_inside(box, window) and is_inside(box, frame)
   })
 }

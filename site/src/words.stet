@@ -32,24 +32,24 @@ pub fn report(turn: Turn) -> List<Text> {
   [arrival(turn.building, move.at)] + aftermath([turn])
 }
 
-// The same for a press of Deliver, which made the last `count` transfers. It also says why any
-// parcel that was waiting is still aboard.
+// The same for a press of Deliver, which made the last `count` transfers.
 pub fn report_press(timeline: Timeline, count: Int) -> List<Text> {
-  (before, after) = (timeline.earlier(count).building, timeline.turn().building)
-  var delivered = List<Text>(), missed = List<Text>()
-  for at, parcel in after.parcels {
-    if delivery.handover(before, at) is none { continue }
-    if parcel.is_delivered() {
-      delivered.push(arrival(after, at))
-    } else {
-      missed.push(
-        "{color(parcel.bay)} moved away before the {parcel.item.name} could be delivered."
-      )
-    }
+  after = timeline.turn()
+  delivered = after.route[after.route.size - count..].map(move => arrival(after.building, move.at))
+  turns = List.filled_by(count, done => copy timeline.earlier(count - 1 - done))
+  [delivered.join(" ")] + aftermath(turns)
+}
+
+// Says why each parcel that was waiting before that press is still aboard.
+pub fn why_aboard(timeline: Timeline, count: Int) -> List<Text> {
+  before = timeline.earlier(count).building
+  var reasons = List<Text>()
+  for at, parcel in timeline.turn().building.parcels {
+    if delivery.handover(before, at) is none or parcel.is_delivered() { continue }
+    reasons.push("{color(parcel.bay)} moved away before the {parcel.item.name} could be delivered.")
   }
 
-  turns = List.filled_by(count, done => copy timeline.earlier(count - 1 - done))
-  [delivered.join(" ")] + missed + aftermath(turns)
+  reasons
 }
 
 fn arrival(building: Building, at: Int) -> Text {
