@@ -69,6 +69,25 @@ test "a tab that was left open doesn't save its old game over another tab's" {
   expect score(forgotten) == ["5", "6"]
 }
 
+const cleared = "This game was won or started over in another tab, and Undo brings it back."
+
+test "a tab says why its game has gone, when another tab wins it or starts it over" {
+  set_time_limit(120s)
+  (first, second) = (open_tab("/?house=7"), open_tab("/?house=7"))
+  for tab in [first, second] { tab.set_frame_rate(4) }
+  for key in "1 2 4 5 3 4 5 d".words() { first.press(key) }
+  wait(10s)
+  expect first.is_visible("All delivered!") and score(first) == ["10", "10", "10"]
+  expect score(second) == ["0", "10", "10"] and second.texts(css(".news p")) == [cleared]
+  expect not first.is_visible(cleared)
+  second.click("Undo")
+  wait(1s)
+  for tab in [first, second] { expect score(tab)[0] == "7" and not tab.is_visible(cleared) }
+  first.click("Restart")
+  wait(1s)
+  expect second.is_visible(cleared) and not first.is_visible(cleared)
+}
+
 test "an address that names no house opens the first" {
   for asked in ["0", "-4", "dog", "1000000", "99999999999999999999999"] {
     expect open_tab("/?house={asked}").texts(css("h2")) == ["No. 1 Still Warm"]
