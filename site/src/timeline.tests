@@ -24,7 +24,13 @@ fn steps_back(route: [Int]) -> Int {
 }
 
 // The model keeps only routes, in two stacks, and works out the rest afresh each time.
-data Stacks { route: List<Int> = [], past: List<List<Int>> = [], future: List<List<Int>> = [] }
+data Stacks {
+  route: List<Int> = [],
+  past: List<List<Int>> = [],
+  future: List<List<Int>> = [],
+  // The latest change was another tab's, and took this one to the start.
+  was_cleared: Bool = false,
+}
 
 fn Stacks.go_to(edit self, take route: List<Int>) {
   @past.push(replace(edit @route, route))
@@ -32,7 +38,7 @@ fn Stacks.go_to(edit self, take route: List<Int>) {
 }
 
 fn Stacks.follow(edit self, step: Step) {
-  is_won = transfers_left(@route) == 0
+  (is_won, earlier_steps) = (transfers_left(@route) == 0, @past.size)
   match step {
     :dog | :keys | :bread => {
       longer = @route + [Int(step)]
@@ -48,6 +54,8 @@ fn Stacks.follow(edit self, step: Step) {
     }
     :back_up => for _ in 0..steps_back(@route) { @follow(:undo) }
   }
+
+  if step == :reload or @past.size != earlier_steps { @was_cleared = false }
 }
 
 test "a Timeline agrees with two stacks of routes" (steps: List<Step>) {
@@ -96,6 +104,7 @@ fn expect_shown(tab: BrowserTab, stacks: Stacks) {
     == if count > 0 { "Back up {count}" } else { none }
   expect tab.is_disabled("Undo") == stacks.past.is_empty()
   expect tab.is_disabled("Redo") == stacks.future.is_empty()
+  expect tab.has_text(css(".news"), "in another tab") == stacks.was_cleared
 }
 
 fn open_house(address: Str = "/?house=4") -> BrowserTab {
@@ -140,6 +149,7 @@ fn Stacks.catch_up(edit self, route: [Int]) {
   if @unfinished() == route { return }
   if route.size < @route.size or route[..@route.size] != @route { @go_to([]) }
   while @route.size < route.size { @go_to(route[..@route.size + 1].list()) }
+  @was_cleared = route.is_empty()
 }
 
 fn expect_tabs_to_share(moves: [(Side, Step)]) {
@@ -213,4 +223,32 @@ test "nothing but playing changes the game or its history" with test_tabs {
     take_aside(tab, aside)
     expect_shown(tab, stacks)
   }
+}
+
+test "a tab that was taken to the start says so until its game changes, whatever the cause"
+    with test_tabs {
+  set_time_limit(120s)
+  causes: List<List<Step>> = [
+    [:bread, :restart],
+    [:bread, :undo],
+    [:bread, :bread, :keys, :dog, :dog, :keys],
+  ]
+
+  (tab, elsewhere, other) = (open_house(), open_house(address: "/?house=3"), open_house())
+  var stacks = Stacks {}, others = Stacks {}
+  for step in causes[each(0..3)] {
+    take_step(other, edit others, step)
+    stacks.catch_up(others.unfinished())
+  }
+
+  expect stacks.was_cleared
+  for aside in Aside.all {
+    take_aside(tab, aside)
+    expect_shown(tab, stacks)
+  }
+
+  expect not elsewhere.has_text(css(".news"), "in another tab")
+  take_step(tab, edit stacks, each(Step.undo, Step.bread, Step.reload))
+  expect not stacks.was_cleared
+  expect_shown(tab, stacks)
 }
