@@ -60,6 +60,8 @@ stays beside them.
 Your browser keeps your best score and one unfinished game for each house. It doesn't keep what Redo
 would bring back, or a game that you restarted, so those go when you reload or leave the house. Two
 tabs at one house play the same game, and Undo in either leads back to what that tab showed before.
+When a win, Restart or Undo in one takes the other's game to the start, the other's news says that
+it was won or started over in another tab. That stays until its game next changes, even under a hint.
 
 If a saved score, game or setting can't be read, only that one is lost. But a name that's written
 twice spoils the JSON object that it's in. If that's the outermost one, or what's saved isn't JSON
@@ -193,8 +195,8 @@ also says nothing about a call that panics or never ends, and only settling is p
 - That parcels which are together hide neither each other nor a neighbor.
 - Keeping scores and games in the browser, opening those from before the Lane, and rescuing the good
   entries from beside a bad one.
-- That two tabs at one house keep up with each other, and that nothing but playing changes a game
-  or its history.
+- That two tabs at one house keep up with each other, that one which is taken to the start says why,
+  and that nothing but playing changes a game or its history.
 - The buttons and keys, including Back up after Restart, Redo and a reload, choosing between two
   transfers, a long touch, and the guard against a double click.
 - That a press which began in one house does nothing in another, so a transfer is made only in the

@@ -48,13 +48,17 @@ pub live why_aboard: List<Text> = if game.just_delivered is some(count) {
   []
 }
 
-pub live news: List<Text> = match (game.question, @advice) {
+live latest: List<Text> = match (game.question, @advice) {
   (some(:refused(at)), _) => [words.why_refused(game.building, at)]
   (some(:forecast(target)), _) => words.preview(game.building, game.moves_for(target))
   (some(:hint), some(:transfer(move, left))) => words.hint(game.building, move, left)
   _ if game.just_delivered is some(count) => words.report_press(game.timeline, count)
+  _ if game.just_cleared => []
   else => words.report(game.turn)
 }
+
+// A hint or a forecast changes nothing, so word of another tab stays under it.
+pub live news: List<Text> = if game.just_cleared { @latest + [words.cleared] } else { @latest }
 
 pub fn back_up() {
   if @steps_back is some(count) { game.back_up(count) }

@@ -37,6 +37,9 @@ pub var choosing: Index? = none
 // If the latest change was a press of Deliver, how many transfers it made.
 pub var just_delivered: Int? = none
 
+// The latest change was another tab's, and took this tab's game to the start.
+pub var just_cleared = false
+
 pub live turn = @timeline.turn()
 pub live building = @turn.building
 pub live transfers = @turn.route.size
@@ -85,9 +88,11 @@ task follow_other_tabs {
   restart on @saved_route
 
   if @saved_route == @turn.unfinished_route() { return }
+  was_at_start = @transfers == 0
   @timeline.catch_up(@saved_route)
   @motion.rewind_to(@building)
   drop_questions()
+  @just_cleared = @transfers == 0 and not was_at_start
 }
 
 // The transfers that picking this could mean.
@@ -176,6 +181,7 @@ fn note_change() {
 fn drop_questions() {
   @question = none
   @just_delivered = none
+  @just_cleared = false
   stop_choosing()
 }
 

@@ -88,6 +88,21 @@ test "a tab says why its game has gone, when another tab wins it or starts it ov
   expect second.is_visible(cleared) and not first.is_visible(cleared)
 }
 
+test "no other tab is blamed for a game that couldn't be saved, or was tampered with" {
+  tab = open_tab("/?house=2")
+  is_full = each(true, false)
+  if is_full {
+    tab.set_storage_full(true)
+    tab.press("1")
+  } else {
+    tab.store(:local, "progress", `{"visits":[[2,{"route":[7]}]]}`)
+  }
+
+  tab.click("Turn sound off")
+  wait(1s)
+  expect not tab.is_visible(cleared) and score(tab)[0] == if is_full { "1" } else { "0" }
+}
+
 test "an address that names no house opens the first" {
   for asked in ["0", "-4", "dog", "1000000", "99999999999999999999999"] {
     expect open_tab("/?house={asked}").texts(css("h2")) == ["No. 1 Still Warm"]

@@ -234,7 +234,8 @@ test "a tab that was taken to the start says so until its game changes, whatever
     [:bread, :bread, :keys, :dog, :dog, :keys],
   ]
 
-  (tab, elsewhere, other) = (open_house(), open_house(address: "/?house=3"), open_house())
+  tab = open_house(address: "/?house=4&from=mail")
+  (elsewhere, other) = (open_house(address: "/?house=3"), open_house())
   var stacks = Stacks {}, others = Stacks {}
   for step in causes[each(0..3)] {
     take_step(other, edit others, step)

@@ -13,6 +13,8 @@ const opening: List<Text> = [
   "The heaviest basket sinks and lifts the lightest, if they differ by more than the friction.",
 ]
 
+pub const cleared = "This game was won or started over in another tab, and Undo brings it back."
+
 fn color(bay: Int) -> Str { Color.all[bay].label }
 
 fn name(sill: Sill) -> Text { "{color(sill.bay)} {sill.floor}" }
