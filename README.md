@@ -19,14 +19,6 @@ minutes on four cores, so the gate only checks a sample.
 
     stet build slow/every_house.stet && tmp/every_house
 
-## An open question
-
-Deliver is meant to hand over every waiting parcel, but the rope settles after each one, and that
-can carry a later parcel away from its window. In house 11, load the brick, the fish and the dog.
-The dog and the fish are both waiting, and delivering the dog moves the fish's basket. A parcel can
-only be transferred at a level window, so for now the fish stays aboard, and the news says why.
-Should Deliver try another order there, or do nothing?
-
 ## How to play
 
 Click a glowing parcel, or its button, to move it between a basket and the window on that basket's
@@ -109,7 +101,8 @@ Deliver makes several transfers with one press.
   the press goes on to the next.
 - A parcel that only comes to be waiting during a press stays aboard until the next press.
 - With nothing waiting, a press changes nothing.
-- Deliver doesn't look ahead, so it can lead into a dead end.
+- Deliver doesn't look ahead, so it can lead into a dead end, and another order, by hand, may do
+  better. Finding the order is part of the puzzle, and Undo is free.
 
 ## What's proved
 
@@ -153,7 +146,7 @@ also says nothing about a call that panics or never ends, and only settling is p
 - Each of its transfers is allowed by the rules, and delivers a parcel that was waiting before the
   press. They're in the order of the list, and none follows a win.
 - A waiting parcel is passed over only if it's no longer waiting when its turn comes. So a press
-  may leave one aboard, even where another order would have won (see the open question).
+  may leave one aboard, even where another order would have won.
 - Afterwards, every parcel is as it was, or has gone from a basket to the neighbor who wants it. So
   nothing is loaded, and no mere weight leaves its basket or its window.
 

@@ -234,6 +234,18 @@ test "in house 11, the page says why the fish wasn't delivered with the dog" wit
     == ["Yellow moved away before the fish could be delivered."]
 }
 
+test "in house 16, a press strands the melon, where another order wins in par" with test_tabs {
+  set_time_limit(120s)
+  tab = open_after("/?house=16", "3 5 4 1 5 2 d")
+  expect news(tab)[0].starts_with("Fish delivered") and news(tab)[0].contains("Keys delivered")
+  expect tab.has_text(css("[aria-live]"), "moved away before the melon could be delivered.")
+  expect score(tab) == ["8", "9"]
+  tab.click("Back up 2")
+  for key in "2 1 3".words() { tab.press(key) }
+  wait(5s)
+  expect tab.is_visible(role(:img, "3 of 3 stars")) and score(tab) == ["9", "9", "9"]
+}
+
 test "the news of a press outlasts an idle D, but not another tab's move" with test_tabs {
   tab = open_after("/?house=7", "1 2 d d")
   expect news(tab)[0] == "Bread delivered to floor 1. Melon delivered to floor 2."
@@ -276,4 +288,5 @@ test "the help explains Deliver" with test_tabs {
   tab = open("/")
   tab.press("?")
   expect tab.has_text(css("dialog"), "Deliver hands over every parcel that's waiting")
+  expect tab.has_text(css("dialog"), "another order, by hand, may do better")
 }

@@ -41,7 +41,8 @@ pub view Help(on.close, children: view()) {
       <b>"Deliver hands over every parcel that's waiting, "</b>
       "which is one in a basket beside its own neighbor. They go in the order of the list, and each is "
       "one transfer. The rope settles after each, so a parcel that's carried away before its turn stays "
-      "aboard, and one that has only just arrived needs another press. It can lead into a dead end."
+      "aboard, and one that has only just arrived needs another press. It can lead into a dead end, "
+      "and another order, by hand, may do better."
     </p>
     <p>
       "Point at a parcel to see where the baskets would go. On a touch screen, touch and hold it or its "
