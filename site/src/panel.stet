@@ -99,7 +99,9 @@ view DeadEnd(count: Int) {
   <div class="dead-end" role="alert">
     <p><b>"Dead end. "</b>"The deliveries can't all be made from here."</p>
     // It can appear under the pointer, between the two halves of a double click.
-    <button class="small" on.click={if event.click_count < 2 { coach.back_up() }}>"Back up {count}"</button>
+    <button class="small" on.click={if event.click_count < 2 { coach.back_up() }}>
+      "Back up {count}"
+    </button>
   </div>
 }
 

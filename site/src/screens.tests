@@ -171,6 +171,22 @@ test "with a warning on the screen, every control can still be reached" {
   screen.expect_all_reachable()
 }
 
+test "the keyboard's focus doesn't hide under the warning" {
+  set_time_limit(120s)
+  screen = open("/?house=12", each((390, 664), (844, 340)), has_touch: false)
+  screen.tab.press("1")
+  wait(1s)
+  screen.tab.focus("How to play")
+
+  // That's six parcels, Undo, Restart, Hint, Deliver and Back up.
+  for _ in 0..11 {
+    screen.tab.press("tab")
+    expect screen.in_view("main > section", ":focus") == [true]
+  }
+
+  expect screen.tab.is_focused("Back up 1")
+}
+
 test "Back up ignores the second half of a double click or tap, though it appears right there" {
   set_time_limit(120s)
   (is_tap, gap) = each((true, 100ms), (true, 300ms), (false, 100ms), (false, 900ms))

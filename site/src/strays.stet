@@ -27,7 +27,7 @@ pub fn start_dropping() {
   window.on_keyup(key => drop_if_stray(key, @keys.get(key.code)), capture: true)
 }
 
-fn hear_click(click: browser.PointerEvent) {
+fn hear_click(click: MouseEvent) {
   // A key or a screen reader made this one.
   if click.detail == 0 { return }
   drop_if_stray(click, @pressed_in)
