@@ -45,15 +45,16 @@ and earns three stars, and up to half as many again, rounded up, earns two. An a
 street's wins, and with neither it reopens the house that you were last at.
 
 Where a dead end's warning or Deliver's explanation would be off the screen, it stays at the
-screen's edge, and the controls scroll under it. The second half of a double click never presses
-Back up. In a short window, the title and the story scroll away with the controls, and the picture
-stays beside them.
+screen's edge, and the controls scroll under it. It never covers the picture or the story, so at
+400% zoom it only shows once the story has scrolled away. The second half of a double click never
+presses Back up. In a window up to 512 pixels high, the title and the story scroll away with the
+controls, and the picture stays beside them.
 
 Your browser keeps your best score and one unfinished game for each house. It doesn't keep what Redo
 would bring back, or a game that you restarted, so those go when you reload or leave the house. Two
 tabs at one house play the same game, and Undo in either leads back to what that tab showed before.
 When a win, Restart or Undo in one takes the other's game to the start, the other's news says that
-it was won or started over in another tab. That stays until its game next changes, even under a hint.
+it was won or started over in another tab. That stays until the next change, even under a hint.
 
 If a saved score, game or setting can't be read, only that one is lost. But a name that's written
 twice spoils the JSON object that it's in. If that's the outermost one, or what's saved isn't JSON
@@ -197,10 +198,11 @@ also says nothing about a call that panics or never ends, and only settling is p
 - That the page makes the transfers of a press of Deliver, and counts, saves and shares them, and
   that a double click or a held key is one press.
 - That house 12 and its buttons fit a phone, and that the map's Close button stays in view.
-- That every control can be scrolled wholly into view, in windows as small as 320 by 200.
-- That a warning is wholly on the screen at 390 by 664, 390 by 800 and 844 by 340, in each set house
-  and a made-up one, and that the second half of a double click or tap doesn't press Back up.
-- That at those sizes each parcel which Deliver passes over is explained on the screen.
+- That every control of house 12 and lane 7 can be scrolled wholly into view, in windows as small as
+  320 by 200.
+- That a warning is wholly on the screen at 390 by 664, 390 by 800 and 844 by 340, in a made-up
+  house and each set house that has a dead end. So is Deliver's explanation, in five houses.
+- That the second half of a double click or tap doesn't press Back up.
 - Everything that's drawn or said. Page tests read back the baskets, stops, parcels, weights, scores
   and sentences, and check that the drawn rope keeps its length in each frame of a move.
 
@@ -217,7 +219,8 @@ Each of these would panic if it were false.
 
 ## The code
 
-It's all in site/src. A file's tests and styles are beside it.
+It's all in site/src. A file's tests and styles are beside it, though strays.stet's tests are in
+pointer.tests, and those of small windows are in screens.tests.
 
 | Files | What they have |
 |-|-|
