@@ -48,6 +48,16 @@ test "a slow win earns fewer stars, and only a better one replaces it" {
   expect tab.is_visible(role(:img, "1 of 3 stars")) and score(tab) == ["7", "3", "3"]
 }
 
+test "a win that's undone keeps its score through a reload, and can be won again" {
+  tab = open_tab("/?house=1")
+  for key in "1 1 z".words() { tab.press(key) }
+  tab.reload()
+  expect score(tab) == ["1", "2", "2"]
+  tab.press("1")
+  wait(3s)
+  expect tab.is_visible("All delivered!") and score(tab) == ["2", "2", "2"]
+}
+
 test "two tabs keep each other's scores" {
   (first, second) = (open_tab("/?house=1"), open_tab("/?house=2"))
   play(first, "bread")
@@ -225,4 +235,20 @@ test "the houses on either side of it offer just the next" {
   tab.press("d")
   wait(3s)
   expect tab.texts(css(".victory a")) == ["Next house"]
+}
+
+test "the hints win the street's last house in par, and nothing leads on from it" {
+  set_time_limit(120s)
+  tab = open_tab("/?house=999999")
+  tab.set_frame_rate(4)
+  expect tab.texts(css("h2")) == ["No. 999999 Maple Court"]
+  for _ in 0..9 {
+    tab.click("Hint")
+    tab.click(css("button.hinted"))
+    wait(500ms)
+  }
+
+  wait(5s)
+  expect tab.is_visible("All delivered!") and score(tab) == ["9", "9", "9"]
+  expect tab.count(css(".victory a, .victory button")) == 0
 }

@@ -1,4 +1,4 @@
-import test_tabs { BrowserTab, css, open_blank_tab, wait }
+import test_tabs { BrowserTab, css, open_blank_tab, open_tab, wait }
 import ./reading { floor_of, play, score }
 
 with test_tabs
@@ -269,4 +269,69 @@ test "a press does nothing in a house that Back has to load afresh" {
   let_go(tab, means)
   wait(1s)
   expect score(tab) == ["0", "2"]
+}
+
+test "of a slow triple click on a parcel's button, the first and the third count" {
+  tab = open_tab("/?house=2")
+  tab.click("Load the keys")
+  for (click_count, transfers) in [("2", "1"), ("3", "2")] {
+    wait(400ms)
+    tab.fire_event("Unload the keys", "click", detail: click_count)
+    expect score(tab)[0] == transfers
+  }
+}
+
+test "Back up ignores both the second and the third click of a series, but not Enter" {
+  tab = open_tab("/?house=2")
+  play(tab, "brick")
+  for click_count in ["2", "3"] {
+    tab.fire_event("Back up 1", "click", detail: click_count)
+    expect score(tab)[0] == "1"
+  }
+
+  tab.press_in("Back up 1", "enter")
+  expect score(tab)[0] == "0"
+}
+
+test "quick clicks on two different parcels both count" {
+  tab = open_tab("/?house=2")
+  tab.click("Load the keys")
+  wait(100ms)
+  tab.click("Load the brick")
+  expect score(tab)[0] == "2"
+  expect tab.texts(css(".about small"))
+    == ["In Blue, wanted on floor 5", "In Violet, just a weight"]
+}
+
+test "Undo takes both halves of a double click, and Redo each repeat of its key" {
+  tab = open_tab("/?house=2")
+  for _ in 0..4 { tab.press("1") }
+  tab.double_click("Undo")
+  expect score(tab)[0] == "2"
+  tab.key_down("y")
+  tab.key_repeat("y")
+  tab.key_up("y")
+  expect score(tab)[0] == "4"
+}
+
+test "a long touch that ends in no click doesn't cost Deliver its next tap" {
+  tab = open_on_touch_screen("/?house=1")
+  play(tab, "bread")
+  tab.finger_down("Unload the bread", 10.0, 10.0)
+  wait(1s)
+  tab.cancel_touch()
+  expect tab.is_visible("Forecast")
+  tab.tap("Deliver")
+  expect score(tab) == ["2", "2", "2"]
+}
+
+test "a second finger in the other house doesn't make a long touch its own" {
+  set_time_limit(120s)
+  tab = open_next_house()
+  tab.finger_down("Load the keys", 10.0, 10.0)
+  wait(100ms)
+  tab.back()
+  tab.finger_down(css("h2"), 10.0, 10.0, finger: 2)
+  wait(1s)
+  expect tab.address() == "/?house=1" and not tab.is_visible("Forecast")
 }
