@@ -8,7 +8,7 @@ import ./commands { Order }
 import ./game
 import ./help { Help }
 import ./panel { Heading, Panel }
-import ./pointer
+import ./presses
 import ./saved
 import ./scene { Scene }
 import ./strays
@@ -34,18 +34,15 @@ fn obey(order: Order) {
 
 fn hear_key(key: KeyEvent) {
   order = @listener.press(key, commands.all) else return
-
-  // A key that's held down would go on making transfers, and run up the count.
-  if key.repeat and order is :transfer(_) | :deliver { return }
-  obey(order)
+  if presses.key_counts(key, order) { obey(order) }
 }
 
 view Page() {
   <main
     on.mount={strays.start_dropping()}
     on.keydown={hear_key(event)}
-    on.pointerup={pointer.release()}
-    on.pointercancel={pointer.release()}
+    on.pointerup={presses.release()}
+    on.pointercancel={presses.release()}
   >
     <Heading><Menu/></Heading>
     <Scene/>

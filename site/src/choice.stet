@@ -5,7 +5,7 @@ import ./coach
 import ./game
 import ./house { Color }
 import ./move { Index, Move }
-import ./pointer
+import ./presses
 import ./words
 
 pub view Choice(at: Index) {
@@ -29,9 +29,9 @@ view Way(move: Move) {
 
   <menus.MenuItem
     class="way tint-{Color.all[bay].name}"
-    on.click={pointer.click(:way(move), if value == :key { 0 } else { 1 })}
-    on.pointerdown={pointer.press(:way(move), event.touch)}
-    on.contextmenu={if pointer.is_touching() { event.prevent_default() }}
+    on.click={presses.hear_click(:pick(:way(move)), if value == :key { :by_key } else { :first })}
+    on.pointerdown={presses.press(:way(move), event.touch)}
+    on.contextmenu={if presses.is_touching() { event.prevent_default() }}
     on.pointerenter={game.aim(:way(move))}
     on.focus={game.aim(:way(move))}
   >

@@ -7,7 +7,7 @@ import ./house { Address, Color }
 import ./item_art { ItemIcon }
 import ./move { Move }
 import ./parcel { Parcel, capitalized }
-import ./pointer
+import ./presses { click_of }
 import ./saved
 import ./stars { Stars }
 import ./words
@@ -24,14 +24,7 @@ pub view Heading(children: view()) {
 }
 
 pub view Panel(on.open_map) {
-  <section
-    aria-label="Controls"
-    // A win moves the controls, so the second half of a double click on Deliver can land on
-    // another.
-    on.click={
-      if event.click_count == 2 and game.just_delivered is not none { event.prevent_default() }
-    }
-  >
+  <section aria-label="Controls" on.click={presses.cancel_rest_of_delivery(event)}>
     <dl>
       <div><dt>"Transfers"</dt><dd>"{game.transfers}"</dd></div>
       <div><dt>"Par"</dt><dd>"{game.house.par}"</dd></div>
@@ -77,8 +70,7 @@ view Tools() {
     </button>
     <button
       disabled={not game.can_deliver}
-      on.click={pointer.click_deliver(event.click_count)}
-      on.keydown.enter={if event.repeat { event.prevent_default() }}
+      on.click={presses.hear_click(:deliver, click_of(event.click_count))}
     >
       <Icon name={icons.package_check}/>"Deliver"
     </button>
@@ -98,8 +90,7 @@ view Notices() {
 view DeadEnd(count: Int) {
   <div class="dead-end" role="alert">
     <p><b>"Dead end. "</b>"The deliveries can't all be made from here."</p>
-    // It can appear under the pointer, between the two halves of a double click.
-    <button class="small" on.click={if event.click_count < 2 { coach.back_up() }}>
+    <button class="small" on.click={presses.hear_click(:back_up, click_of(event.click_count))}>
       "Back up {count}"
     </button>
   </div>
@@ -110,8 +101,7 @@ view Victory(on.open_map) {
     <Stars count={game.house.stars(game.transfers)}/>
     <h3>"All delivered!"</h3>
     <p>{words.verdict(game.house, game.transfers)}</p>
-    // The focus comes here by itself, and Enter may still be down from the press that won.
-    <div class="onward" on.keydown.enter={if event.repeat { event.prevent_default() }}>
+    <div class="onward">
       if game.house.address.next() is some(next) {
         <a class="button primary" href={next.link()} autofocus>
           "Next house"<Icon name={icons.arrow_right}/>
@@ -171,11 +161,9 @@ view TransferButton(target: Target, parcel: Parcel) {
       }
     }
     data-tip={@way.map(it => words.forecast(game.building, it))}
-    on.click={pointer.click(target, event.click_count)}
-    // Enter clicks again and again while it's held down.
-    on.keydown.enter={if event.repeat { event.prevent_default() }}
-    on.pointerdown={pointer.press(target, event.touch)}
-    on.contextmenu={if pointer.is_touching() { event.prevent_default() }}
+    on.click={presses.hear_click(:pick(target), click_of(event.click_count))}
+    on.pointerdown={presses.press(target, event.touch)}
+    on.contextmenu={if presses.is_touching() { event.prevent_default() }}
     on.pointermove={game.aim(target)}
     on.pointerleave={game.aim(none)}
     on.focus={game.aim(target)}

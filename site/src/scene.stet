@@ -3,7 +3,7 @@ import ./cargo { Cargo, Neighbor }
 import ./coach
 import ./game
 import ./layout
-import ./pointer
+import ./presses
 import ./rigging
 import ./scenery
 import ./words
@@ -57,11 +57,11 @@ view Parcels() {
       spot={spot}
       is_ready={not game.building.moves_of(at).is_empty() and not game.building.is_solved()}
       is_hinted={coach.hinted?.at == at}
-      on.click={pointer.click(:parcel(at), event.click_count)}
-      on.contextmenu={if pointer.is_touching() { event.prevent_default() }}
+      on.click={presses.hear_click(:pick(:parcel(at)), presses.click_of(event.click_count))}
+      on.contextmenu={if presses.is_touching() { event.prevent_default() }}
       on.pointerleave={game.aim(none)}
       // With these two, a parcel keeps the pointer, so dragging it to its basket ends in a click.
-      on.pointerdown={pointer.press(:parcel(at), event.touch)}
+      on.pointerdown={presses.press(:parcel(at), event.touch)}
       on.pointermove={game.aim(:parcel(at))}
     />
   }
