@@ -11,7 +11,6 @@ import ./panel { Heading, Panel }
 import ./presses
 import ./saved
 import ./scene { Scene }
-import ./strays
 import ./street_map { StreetMap }
 
 type Overlay = street | help
@@ -38,12 +37,7 @@ fn hear_key(key: KeyEvent) {
 }
 
 view Page() {
-  <main
-    on.mount={strays.start_dropping()}
-    on.keydown={hear_key(event)}
-    on.pointerup={presses.release()}
-    on.pointercancel={presses.release()}
-  >
+  <main on.mount={presses.start_listening()} on.keydown={hear_key(event)}>
     <Heading><Menu/></Heading>
     <Scene/>
     <Panel on.open_map={obey(:street)}/>

@@ -2,8 +2,10 @@
 import math { pi }
 import ./item_art { ItemArt }
 import ./layout { parcel_height, parcel_width }
+import ./move { Index }
 import ./parcel { Item, Sill }
 import ./pose { Spot }
+import ./presses { PickShape }
 
 // A parcel crosses from the sill to the basket in a small hop.
 fn placement(spot: Spot) -> Text {
@@ -11,12 +13,12 @@ fn placement(spot: Spot) -> Text {
   "translate({spot.slot.x} {layout.sill_y(spot.floor) - spot.slot.lift - hop})"
 }
 
-pub view Cargo(item: Item, spot: Spot, is_ready: Bool, is_hinted: Bool, ...g) {
+pub view Cargo(at: Index, item: Item, spot: Spot, is_ready: Bool, is_hinted: Bool, ...PickShape) {
   live is_in_pile = spot.slot.scale < 1.0
 
-  <g
+  <PickShape
+    target={:parcel(at)}
     class="parcel {item.name}"
-    role="presentation"
     class.ready={is_ready}
     class.singled-out={is_hinted}
     transform={placement(spot)}
@@ -40,7 +42,7 @@ pub view Cargo(item: Item, spot: Spot, is_ready: Bool, is_hinted: Bool, ...g) {
     if is_hinted and not @is_in_pile {
       <path class="pointer" d="M0 -65 L-17 -83 H-7 V-98 H7 V-83 H17 Z"/>
     }
-  </g>
+  </PickShape>
 }
 
 table Look | skin: Literal | hair: Literal | shirt: Literal {

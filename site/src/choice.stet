@@ -5,7 +5,7 @@ import ./coach
 import ./game
 import ./house { Color }
 import ./move { Index, Move }
-import ./presses
+import ./presses { PickItem }
 import ./words
 
 pub view Choice(at: Index) {
@@ -27,11 +27,9 @@ pub view Choice(at: Index) {
 view Way(move: Move) {
   bay = game.building.bay_after(move) else return
 
-  <menus.MenuItem
+  <PickItem
+    target={:way(move)}
     class="way tint-{Color.all[bay].name}"
-    on.click={presses.hear_click(:pick(:way(move)), if value == :key { :by_key } else { :first })}
-    on.pointerdown={presses.press(:way(move), event.touch)}
-    on.contextmenu={if presses.is_touching() { event.prevent_default() }}
     on.pointerenter={game.aim(:way(move))}
     on.focus={game.aim(:way(move))}
   >
@@ -39,5 +37,5 @@ view Way(move: Move) {
       <b>{words.instruction(game.building, move)}</b>
       <small>{words.forecast(game.building, move)}</small>
     </span>
-  </menus.MenuItem>
+  </PickItem>
 }

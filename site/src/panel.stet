@@ -7,7 +7,7 @@ import ./house { Address, Color }
 import ./item_art { ItemIcon }
 import ./move { Move }
 import ./parcel { Parcel, capitalized }
-import ./presses { click_of }
+import ./presses { PickButton, click_of }
 import ./saved
 import ./stars { Stars }
 import ./words
@@ -149,7 +149,8 @@ view TransferButton(target: Target, parcel: Parcel) {
   live bay =
     (if @move is some(move) { game.building.bay_after(move) } else { none }) else parcel.bay
 
-  <button
+  <PickButton
+    target={target}
     class="tint-{Color.all[@bay].name}"
     class.hinted={@move is not none and coach.hinted == @move}
     class.out-of-reach={@move is none}
@@ -161,9 +162,6 @@ view TransferButton(target: Target, parcel: Parcel) {
       }
     }
     data-tip={@way.map(it => words.forecast(game.building, it))}
-    on.click={presses.hear_click(:pick(target), click_of(event.click_count))}
-    on.pointerdown={presses.press(target, event.touch)}
-    on.contextmenu={if presses.is_touching() { event.prevent_default() }}
     on.pointermove={game.aim(target)}
     on.pointerleave={game.aim(none)}
     on.focus={game.aim(target)}
@@ -174,5 +172,5 @@ view TransferButton(target: Target, parcel: Parcel) {
     } else {
       {words.verb(parcel)}
     }
-  </button>
+  </PickButton>
 }

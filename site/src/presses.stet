@@ -4,9 +4,12 @@
 // house. And Stet itself makes a held Enter or Space one click, and drops the rest of a double
 // click for half a second if its first half put another control in that place
 // (`stet doc PAGES.unasked`).
+import browser
+import widgets/menus
 import ./coach
 import ./commands { Order }
 import ./game { Target }
+import ./strays
 
 // Enter, Space and a screen reader click too. Any other click is one of a series, and the browser
 // counts them, at whatever speed the system allows for a double click.
@@ -38,7 +41,7 @@ table judge(control: Control, click: Click) -> Verdict {
 pub fn hear_click(control: Control, click: Click) {
   match judge(control, click) {
     :counts => carry_out(control)
-    :counts_unless_double_tap if control is :pick(_) and @is_held => @is_held = false
+    :counts_unless_double_tap if control is :pick(_) and @is_long_touch => @is_long_touch = false
     :counts_unless_double_tap => carry_out_once(control, whole(control))
     :is_ignored => {}
   }
@@ -83,24 +86,68 @@ pub fn key_counts(key: KeyEvent, order: Order) -> Bool {
   not (key.repeat and order is :transfer(_) | :deliver)
 }
 
-// The latest press was a finger that stayed down to see a forecast.
-var is_held = false
+const long_touch_time = 400ms
 
-pub fn press(target: Target, is_touch: Bool) {
-  @is_held = false
-  if is_touch { hold(target) }
+// The latest press was a finger that stayed down to see a forecast, so its click is no transfer.
+var is_long_touch = false
+
+pub fn start_listening() {
+  strays.start_dropping()
+  window.on_pointerup(_ => wait_for_long_touch.stop())
+  window.on_pointercancel(_ => wait_for_long_touch.stop())
 }
 
-pub fn release() { hold.stop() }
+fn hear_pointer_down(target: Target, event: PointerEvent) {
+  @is_long_touch = false
+  if event.touch { wait_for_long_touch(target) }
+}
 
-action hold(target: Target) {
+action wait_for_long_touch(target: Target) {
   restart if running
 
-  address = game.house.address
-  await sleep(400ms)
-  @is_held = true
-  if game.house.address == address { game.ask_for_forecast(target) }
+  is_stray = await strays.is_stray_after(long_touch_time)
+  @is_long_touch = true
+  if not is_stray { game.ask_for_forecast(target) }
 }
 
 // A long touch would otherwise open the browser's own menu.
-pub fn is_touching() -> Bool { @is_held or hold.running }
+fn keep_browser_menu_shut(event: PointerEvent) {
+  if @is_long_touch or wait_for_long_touch.running { event.prevent_default() }
+}
+
+// A target is picked by a button in the list, a shape in the picture or an item in the menu. Only
+// these three take a long touch.
+pub view PickButton(target: Target, children: view(), ...button) {
+  <button
+    on.click={hear_click(:pick(target), click_of(event.click_count))}
+    on.pointerdown={hear_pointer_down(target, event)}
+    on.contextmenu={keep_browser_menu_shut(event)}
+    ...
+  >
+    children()
+  </button>
+}
+
+pub view PickShape(target: Target, children: view(), ...g) {
+  <g
+    role="presentation"
+    on.click={hear_click(:pick(target), click_of(event.click_count))}
+    on.pointerdown={hear_pointer_down(target, event)}
+    on.contextmenu={keep_browser_menu_shut(event)}
+    ...
+  >
+    children()
+  </g>
+}
+
+pub view PickItem(target: Target, children: view(), ...menus.MenuItem) {
+  <menus.MenuItem
+    // An item isn't told a click's count. Its first click closes the menu, so it has no second.
+    on.click={hear_click(:pick(target), if value == :key { :by_key } else { :first })}
+    on.pointerdown={hear_pointer_down(target, event)}
+    on.contextmenu={keep_browser_menu_shut(event)}
+    ...
+  >
+    children()
+  </menus.MenuItem>
+}

@@ -3,7 +3,6 @@ import ./cargo { Cargo, Neighbor }
 import ./coach
 import ./game
 import ./layout
-import ./presses
 import ./rigging
 import ./scenery
 import ./words
@@ -53,15 +52,14 @@ view Neighbors() {
 view Parcels() {
   for at, spot in game.pose.spots key at {
     <Cargo
+      at={at}
       item={game.building.parcels[at].item}
       spot={spot}
       is_ready={not game.building.moves_of(at).is_empty() and not game.building.is_solved()}
       is_hinted={coach.hinted?.at == at}
-      on.click={presses.hear_click(:pick(:parcel(at)), presses.click_of(event.click_count))}
-      on.contextmenu={if presses.is_touching() { event.prevent_default() }}
       on.pointerleave={game.aim(none)}
-      // With these two, a parcel keeps the pointer, so dragging it to its basket ends in a click.
-      on.pointerdown={presses.press(:parcel(at), event.touch)}
+      // Since it hears the pointer both go down and move, a parcel keeps it. So dragging the parcel
+      // to its basket ends in a click.
       on.pointermove={game.aim(:parcel(at))}
     />
   }

@@ -3,6 +3,7 @@
 import browser
 import ./game
 import ./house { Address }
+import ./presses { click_of }
 
 // Where the pointer's unfinished press began, and where the one before it did.
 var pressed_in: Address? = none
@@ -27,11 +28,18 @@ pub fn start_dropping() {
   window.on_keyup(key => drop_if_stray(key, @keys.get(key.code)), capture: true)
 }
 
-fn hear_click(click: MouseEvent) {
-  // A key or a screen reader made this one.
-  if click.detail == 0 { return }
-  drop_if_stray(click, @pressed_in)
-  if click.detail == 2 { drop_if_stray(click, @clicked_in) }
+// A long touch is ended by a timer, and has no event to drop. So it does its waiting here.
+pub fn is_stray_after(time: Duration) -> Bool {
+  began_in = game.house.address
+  await sleep(time)
+  is_stray(began_in)
+}
+
+fn hear_click(event: MouseEvent) {
+  click = click_of(event.detail)
+  if click == :by_key { return }
+  drop_if_stray(event, @pressed_in)
+  if click == :second { drop_if_stray(event, @clicked_in) }
   @clicked_in = @pressed_in.take()
 }
 
@@ -42,8 +50,10 @@ fn hear_key(key: KeyboardEvent) {
   if not key.alt_key and not key.meta_key { drop_if_stray(key, @keys.get(key.code)) }
 }
 
+fn is_stray(began_in: Address?) -> Bool { began_in is not none and began_in != game.house.address }
+
 fn drop_if_stray(event: Event, began_in: Address?) {
-  if began_in is none or began_in == game.house.address { return }
+  if not is_stray(began_in) { return }
   event.prevent_default()
   event.stop_propagation()
 }
