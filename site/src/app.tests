@@ -1,4 +1,5 @@
-import test_tabs { BrowserTab, css, open_blank_tab, open_tab, wait }
+import test_tabs { BrowserTab, css, open_tab, wait }
+import ./opening { open_silent }
 import ./reading { basket_floors, drawn_rope, floor_of, loop_floors, play, position, score }
 
 with test_tabs
@@ -57,9 +58,7 @@ test "a double click is one transfer" {
 }
 
 test "so is a double tap" {
-  tab = open_blank_tab()
-  tab.add_touch_screen()
-  tab.visit("/")
+  tab = open_silent("/", has_touch: true, frame_rate: 60)
   tab.tap(css("li button"))
   tab.tap(css("li button"))
   expect score(tab) == ["1", "2"]
@@ -90,9 +89,7 @@ test "a double click that takes 400 ms is one transfer too" {
 }
 
 test "at any speed, on any parcel or button, a double click counts once and the next click counts" {
-  tab = open_tab("/?house=5")
-  tab.click("Turn sound off")
-  tab.set_frame_rate(4)
+  tab = open_silent("/?house=5")
 
   // The cheese and the fish share a window, so the second half can land on the other one.
   targets = [".parcel.cheese", ".parcel.fish", "li:nth-child(1) button", "li:nth-child(2) button"]

@@ -1,4 +1,5 @@
-import test_tabs { BrowserTab, css, open_blank_tab, open_tab, role, wait }
+import test_tabs { BrowserTab, css, open_tab, role, wait }
+import ./opening { resume, silent_tab }
 import ./reading { floor_of, score }
 
 with test_tabs
@@ -7,11 +8,8 @@ const menu_item = "[role=menuitem]"
 
 // The bread is at Green 3, where both baskets are level with it.
 fn bread_at_shared_window(has_touch: Bool = false) -> BrowserTab {
-  tab = open_blank_tab()
-  if has_touch { tab.add_touch_screen() }
-  tab.visit("/?house=1")
-  tab.store(:local, "progress", `{"lane_visits":[[1,{"route":[0,-1]}]],"has_sound":false}`)
-  tab.visit("/?lane=1")
+  tab = silent_tab(has_touch: has_touch)
+  resume(tab, :lane(1), [0, -1])
   tab
 }
 

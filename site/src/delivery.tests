@@ -1,7 +1,8 @@
-import test_tabs { BrowserTab, css, open_blank_tab, role, wait }
+import test_tabs { BrowserTab, css, role, wait }
 import ./first_houses { basket }
 import ./lane_houses
 import ./model
+import ./opening { open_silent }
 import ./parcel { Parcel, Sill }
 import ./reading { basket_floors, floor_of, play, press_buttons, score }
 import ./street
@@ -54,18 +55,9 @@ test "so it is at every position in the Lane" {
   expect_model_to_agree(lane_houses.houses[each(0..8)].start)
 }
 
-fn open(address: Str, has_touch: Bool = false) -> BrowserTab {
-  tab = open_blank_tab()
-  if has_touch { tab.add_touch_screen() }
-  tab.visit(address)
-  if tab.is_visible("Turn sound off") { tab.click("Turn sound off") }
-  tab.set_frame_rate(4)
-  tab
-}
-
 // Opens a house, and moves these parcels by their keys.
 fn open_after(address: Str, keys: Str, has_touch: Bool = false) -> BrowserTab {
-  tab = open(address, has_touch: has_touch)
+  tab = open_silent(address, has_touch: has_touch)
   for key in keys.words() { tab.press(key) }
   wait(5s)
   tab
@@ -75,7 +67,7 @@ fn news(tab: BrowserTab) -> List<Text> { tab.texts(css(".news p")) }
 fn places(tab: BrowserTab) -> List<Text> { tab.texts(css(".about small")) }
 
 test "in house 1, D does nothing until the bread is waiting, and then wins" with test_tabs {
-  tab = open("/")
+  tab = open_silent("/")
   expect tab.is_disabled("Deliver")
   tab.press("d")
   expect score(tab) == ["0", "2"]
@@ -96,10 +88,10 @@ test "with nothing waiting, D leaves a hint and Redo alone" with test_tabs {
 
 test "in house 7, one press is two transfers, here and in other tabs" with test_tabs {
   set_time_limit(120s)
-  (watching, tab) = (open("/?house=7"), open_after("/?house=7", "1 2"))
+  (watching, tab) = (open_silent("/?house=7"), open_after("/?house=7", "1 2"))
   expect basket_floors(tab) == [1.0, 2.0, 6.0, 4.0, 4.0]
   press_buttons(tab, ["Deliver"])
-  for each_tab in [tab, watching, open("/?house=7")] {
+  for each_tab in [tab, watching, open_silent("/?house=7")] {
     expect places(each_tab)[..2] == ["Delivered to floor 1", "Delivered to floor 2"]
     expect floor_of(each_tab, ".parcel.bread") == 1.0 and floor_of(each_tab, ".parcel.melon") == 2.0
     expect basket_floors(each_tab) == [1.0, 2.0, 6.0, 4.0, 4.0] and score(each_tab) == ["4", "10"]
@@ -114,7 +106,7 @@ test "in house 7, one press is two transfers, here and in other tabs" with test_
 
 test "pressed in two tabs at once, it delivers each parcel once" with test_tabs {
   set_time_limit(120s)
-  tabs = [open_after("/?house=7", "1 2"), open("/?house=7")]
+  tabs = [open_after("/?house=7", "1 2"), open_silent("/?house=7")]
   for tab in tabs { tab.press("d") }
   wait(1s)
   for tab in tabs { expect score(tab) == ["4", "10"] }
@@ -249,7 +241,7 @@ test "in house 16, a press strands the melon, where another order wins in par" w
 test "the news of a press outlasts an idle D, but not another tab's move" with test_tabs {
   tab = open_after("/?house=7", "1 2 d d")
   expect news(tab)[0] == "Bread delivered to floor 1. Melon delivered to floor 2."
-  open("/?house=7").press("4")
+  open_silent("/?house=7").press("4")
   wait(1s)
   expect news(tab)[0] == "Brick loaded into Green."
 }
@@ -285,7 +277,7 @@ test "a press that wins doesn't go on to the next house, however long it lasts" 
 }
 
 test "the help explains Deliver" with test_tabs {
-  tab = open("/")
+  tab = open_silent("/")
   tab.press("?")
   expect tab.has_text(css("dialog"), "Deliver hands over every parcel that's waiting")
   expect tab.has_text(css("dialog"), "another order, by hand, may do better")

@@ -1,8 +1,6 @@
-import json
-import test_tabs { BrowserTab, css, open_tab, role, wait }
-import ./lane_houses
+import test_tabs { css, open_tab, role, wait }
+import ./opening { open_almost_won }
 import ./reading { basket_floors, play, score }
-import ./search
 
 with test_tabs
 
@@ -193,12 +191,8 @@ test "a game that was saved before there was a Lane opens as it was left" {
 test "Next house goes along the Lane, and after the eighth there's the map" {
   set_time_limit(120s)
   (number, way_on) = each((3, "Next house"), (8, "Back to the map"))
-  tab = open_tab("/?house=1")
-  win = search.shortest_route(lane_houses.houses[number - 1].start) else panic("it has a win")
-  route = win[..win.size - 1].map(move => move.code())
-  tab.store(:local, "progress", json.fill(`{"lane_visits":[[?,{"route":?}]]}`, number, route))
-  tab.visit("/?lane={number}")
-  tab.press("{win[win.size - 1].at + 1}")
+  (tab, winning) = open_almost_won(:lane(number))
+  tab.press("{winning.at + 1}")
   wait(5s)
   expect tab.is_focused(way_on) and tab.count(css(".victory .primary")) == 1
   tab.click(way_on)
@@ -206,20 +200,10 @@ test "Next house goes along the Lane, and after the eighth there's the map" {
   expect tab.is_visible("The Lane") == (number == 8)
 }
 
-// Opens a house in the street, where one more transfer wins it.
-fn open_almost_won(number: Int) -> BrowserTab {
-  win = search.shortest_route(street.house_at(:street(number)).start) else panic("it has a win")
-  route = win[..win.size - 1].map(move => move.code())
-  tab = open_tab("/?lane=1")
-  tab.store(:local, "progress", json.fill(`{"visits":[[?,{"route":?}]]}`, number, route))
-  tab.visit("/?house={number}")
-  tab
-}
-
 test "a win in house 12 offers the Lane as well as house 13, and both fit a phone" {
   set_time_limit(120s)
   (way_on, address) = each(("Next house", "/?house=13"), ("Try the Lane", "/?lane=1"))
-  tab = open_almost_won(12)
+  (tab, _) = open_almost_won(:street(12))
   tab.resize(390, 800)
   tab.press("d")
   wait(3s)
@@ -231,7 +215,7 @@ test "a win in house 12 offers the Lane as well as house 13, and both fit a phon
 }
 
 test "the houses on either side of it offer just the next" {
-  tab = open_almost_won(each(11, 13))
+  (tab, _) = open_almost_won(:street(each(11, 13)))
   tab.press("d")
   wait(3s)
   expect tab.texts(css(".victory a")) == ["Next house"]

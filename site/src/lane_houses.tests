@@ -1,5 +1,6 @@
 import test_tabs { BrowserTab, css, open_tab, role, wait }
 import ./model
+import ./opening { open_silent }
 import ./reading { basket_floors, floor_of, offers, play, position, press_buttons, score }
 import ./search
 
@@ -50,20 +51,13 @@ test "a parcel changes columns only at a shared window that's level with its bas
   }
 }
 
-fn open_lane(number: Int) -> BrowserTab {
-  tab = open_tab("/?lane={number}")
-  if tab.is_visible("Turn sound off") { tab.click("Turn sound off") }
-  tab.set_frame_rate(4)
-  tab
-}
-
 fn hint(tab: BrowserTab) -> List<Text> {
   tab.click("Hint")
   tab.texts(css(".news p"))
 }
 
 test "in house 1, the bread changes baskets at Green 3" with test_tabs {
-  tab = open_lane(1)
+  tab = open_silent("/?lane=1")
   expect basket_floors(tab) == [5.0, 5.0, 1.0, 2.0, 4.0] and offers(tab) == ["Load"]
   play(tab, "bread")
   expect basket_floors(tab) == [5.0, 3.0, 3.0, 2.0, 4.0]
@@ -81,7 +75,7 @@ test "in house 1, the bread changes baskets at Green 3" with test_tabs {
 }
 
 test "the wrong window costs a star there, and nothing in the street's house 1" with test_tabs {
-  tab = open_lane(1)
+  tab = open_silent("/?lane=1")
   street = `"visits":[[1,{"best":4,"route":[0]}]]`
   tab.store(:local, "progress", `{STREET,"has_sound":false}`.replace("STREET", street))
   press_buttons(tab, ["Load the bread", "Unload the bread at Yellow 3"])
@@ -102,14 +96,14 @@ test "the wrong window costs a star there, and nothing in the street's house 1" 
 }
 
 test "in house 2, loading the dog first is a dead end" with test_tabs {
-  tab = open_lane(2)
+  tab = open_silent("/?lane=2")
   play(tab, "dog keys")
   expect basket_floors(tab) == [5.0, 5.0, 4.0, 3.0, 3.0] and tab.is_visible("Back up 1")
   expect tab.texts(css(".news p")) == ["Violet is on floor 3, so it can't reach the keys."]
 }
 
 fn both_at_violet_3() -> BrowserTab {
-  tab = open_lane(2)
+  tab = open_silent("/?lane=2")
   play(tab, "keys dog")
   press_buttons(tab, ["Unload the dog at Violet 3", "Unload the keys"])
   tab
@@ -135,7 +129,7 @@ test "the dog and the keys meet at Violet 3, and then swap baskets" with test_ta
 test "a reload, a second tab, Undo and Redo keep the way that the dog went" with test_tabs {
   set_time_limit(120s)
   first = both_at_violet_3()
-  watching = open_lane(2)
+  watching = open_silent("/?lane=2")
   press_buttons(first, ["Load the dog into Violet"])
   expect basket_floors(first) == [5.0, 5.0, 4.0, 5.0, 1.0] and first.is_visible("Back up 1")
   play(first, "keys")
@@ -143,7 +137,7 @@ test "a reload, a second tab, Undo and Redo keep the way that the dog went" with
     == ["Blue is on floor 5 and Violet is on floor 1, so neither can reach the keys."]
 
   first.reload()
-  for tab in [first, watching, open_lane(2)] {
+  for tab in [first, watching, open_silent("/?lane=2")] {
     expect score(tab) == ["5", "8"] and tab.texts(css(".tint-violet .pounds")) == ["10 lb"]
   }
 
@@ -156,7 +150,7 @@ test "a reload, a second tab, Undo and Redo keep the way that the dog went" with
 
 test "the hints alone solve the Lane's hardest house in par" with test_tabs {
   set_time_limit(120s)
-  tab = open_lane(8)
+  tab = open_silent("/?lane=8")
   for _ in 0..22 {
     tab.click("Hint")
     tab.click(css("button.hinted"))
@@ -174,7 +168,7 @@ test "in the street, Red isn't offered the window of Yellow's beside it" with te
 }
 
 test "a shared window is drawn in its place, in both baskets' colors" with test_tabs {
-  tab = open_lane(2)
+  tab = open_silent("/?lane=2")
 
   // Violet's windows are centered at x = 784, and Blue's at 612.
   expect tab.count(css(".shared-window")) == 1 and position(tab, ".shared-window").0 == 784.0
@@ -184,6 +178,6 @@ test "a shared window is drawn in its place, in both baskets' colors" with test_
   expect position(tab, ".wants-keys").0 == 612.0 and position(tab, ".wants-dog").0 == 784.0
   tab.press("?")
   expect tab.is_visible("In the Lane, some windows are shared.")
-  expect open_lane(8).count(css(".shared-window")) == 3
+  expect open_silent("/?lane=8").count(css(".shared-window")) == 3
   expect open_tab("/?house=12").count(css(".shared-window")) == 0
 }

@@ -1,9 +1,9 @@
-import json
-import test_tabs { BoundingBox, BrowserTab, css, open_blank_tab, open_tab, wait }
+import test_tabs { BoundingBox, css, open_tab, wait }
 import ./first_houses
 import ./house { House }
 import ./lane_houses
 import ./move { Move }
+import ./opening { open_silent, resume }
 import ./parcel { Item, Place, Sill }
 import ./reading { score }
 import ./search
@@ -53,14 +53,6 @@ fn gatherings(house: House) -> List<List<Move>> {
   routes.values()
 }
 
-fn open_at(tab: BrowserTab, house: House, route: [Move]) {
-  field = if house.address is :lane(_) { "lane_visits" } else { "visits" }
-  visits = json.fill(`[[?,{"route":?}]]`, house.number(), route.map(move => move.code()))
-  tab.store(:local, "progress", "\{\"{field}\":{visits},\"has_sound\":false}")
-  tab.visit("/{house.address.link()}")
-  expect score(tab)[0] == "{route.size}"
-}
-
 // Outlines may touch.
 fn inset(box: BoundingBox) -> BoundingBox {
   BoundingBox { x: box.x + 1.5, y: box.y + 1.5, width: box.width - 3.0, height: box.height - 3.0 }
@@ -75,7 +67,8 @@ test "in the picture, no parcel hides another, a face or a wish, and each takes 
   routes = gatherings(house)
   expect not routes.is_empty()
   for route in routes {
-    open_at(tab, house, route)
+    resume(tab, house.address, route.map(move => move.code()))
+    expect score(tab)[0] == "{route.size}"
     neighbors = tab.bounding_boxes(css(".person circle, .wish rect"))
     drawn = house.start.parcels.map(parcel => {
       tab.bounding_boxes(css(".parcel.{parcel.item.name} :is(.body, .weight-tag)")).map(inset)
@@ -93,10 +86,7 @@ test "in the picture, no parcel hides another, a face or a wish, and each takes 
 }
 
 test "a double tap is one transfer, though another parcel slides under the finger" with test_tabs {
-  tab = open_blank_tab()
-  tab.add_touch_screen()
-  tab.visit("/?house=5")
-  tab.click("Turn sound off")
+  tab = open_silent("/?house=5", has_touch: true, frame_rate: 60)
 
   // The cheese is at this spot, and the fish takes its place once it has been loaded.
   for _ in 0..2 {

@@ -1,5 +1,5 @@
-import json
 import test_tabs { css, open_tab, role, wait }
+import ./opening { resume, silent_tab }
 import ./reading { basket_floors, play, score }
 
 with test_tabs
@@ -95,10 +95,8 @@ test "a dead end is announced, with a way back to the last position that can be 
 }
 
 test "Back up goes all the way, from more than a thousand transfers into a dead end" {
-  tab = open_tab("/?house=4")
-  route = [0, 0, 2] + List.filled(1100, 1)
-  tab.store(:local, "progress", json.fill(`{"visits":[[4,{"route":?}]]}`, route))
-  tab.reload()
+  tab = silent_tab()
+  resume(tab, :street(4), [0, 0, 2] + List.filled(1100, 1))
   tab.click("Back up 1101")
   wait(1s)
   expect tab.count(css(".dead-end")) == 0 and score(tab)[0] == "2"

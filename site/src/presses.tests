@@ -1,15 +1,9 @@
-import test_tabs { BrowserTab, css, open_blank_tab, open_tab, wait }
+import test_tabs { BrowserTab, css, open_tab, wait }
+import ./opening { open_silent, save }
+import ./progress { Visit }
 import ./reading { floor_of, play, score }
 
 with test_tabs
-
-fn open_on_touch_screen(address: Str) -> BrowserTab {
-  tab = open_blank_tab()
-  tab.add_touch_screen()
-  tab.visit(address)
-  tab.click("Turn sound off")
-  tab
-}
 
 fn touch(tab: BrowserTab, target: Str, time: Duration) {
   tab.finger_down(target, 10.0, 10.0)
@@ -19,7 +13,7 @@ fn touch(tab: BrowserTab, target: Str, time: Duration) {
 }
 
 test "a long touch on a parcel or its button shows its forecast, and makes no transfer" {
-  tab = open_on_touch_screen("/?house=2")
+  tab = open_silent("/?house=2", has_touch: true, frame_rate: 60)
   target = each(css(".parcel.brick .reach"), "Load the brick")
   touch(tab, target, each(450ms, 3s))
   expect score(tab) == ["0", "3"] and floor_of(tab, ".forecast.tint-violet") == 1.0
@@ -33,14 +27,14 @@ test "a long touch on a parcel or its button shows its forecast, and makes no tr
 }
 
 test "a long touch on a parcel that's out of reach says why" {
-  tab = open_on_touch_screen("/?house=3")
+  tab = open_silent("/?house=3", has_touch: true, frame_rate: 60)
   touch(tab, "Load the cake", 1s)
   expect tab.texts(css(".news p")) == ["Red is on floor 3, so it can't reach the cake."]
 }
 
 test "a parcel with two transfers has a forecast for each, in the picture, the list and the menu" {
-  tab = open_on_touch_screen("/?lane=1")
-  tab.store(:local, "progress", `{"lane_visits":[[1,{"route":[0,-1]}]],"has_sound":false}`)
+  tab = open_silent("/?lane=1", has_touch: true, frame_rate: 60)
+  save(tab, [(:lane(1), Visit { route: [0, -1] })])
   wait(1s)
   into_green = "Load the bread into Green: Yellow rises to 5, Green sinks to 1."
   touch(tab, css(".parcel.bread .reach"), 1s)
@@ -59,7 +53,7 @@ test "a parcel with two transfers has a forecast for each, in the picture, the l
 }
 
 test "a touch that turns into a scroll asks for nothing" {
-  tab = open_on_touch_screen("/?house=2")
+  tab = open_silent("/?house=2", has_touch: true, frame_rate: 60)
   tab.finger_down("Load the brick", 10.0, 10.0)
   tab.cancel_touch()
   wait(1s)
@@ -67,7 +61,7 @@ test "a touch that turns into a scroll asks for nothing" {
 }
 
 test "a slow click with a mouse is still a transfer" {
-  tab = open_on_touch_screen("/?house=2")
+  tab = open_silent("/?house=2", has_touch: true, frame_rate: 60)
   tab.point_at("Load the keys", 10.0, 10.0)
   tab.pointer_down()
   wait(1s)
@@ -76,7 +70,7 @@ test "a slow click with a mouse is still a transfer" {
 }
 
 test "the help tells a touch player how to see a forecast" {
-  tab = open_on_touch_screen("/")
+  tab = open_silent("/", has_touch: true, frame_rate: 60)
   tab.resize(375, 760)
   tab.tap("How to play")
   expect tab.has_text(css("dialog"), "On a touch screen, touch and hold it or its button")
@@ -84,8 +78,7 @@ test "the help tells a touch player how to see a forecast" {
 
 // House 1 has been won, and house 2 is open.
 fn open_next_house() -> BrowserTab {
-  tab = open_on_touch_screen("/")
-  tab.set_frame_rate(4)
+  tab = open_silent("/", has_touch: true)
   play(tab, "bread bread")
   tab.tap("Next house")
   wait(1s)
@@ -150,10 +143,12 @@ test "a press that's let go just after Back makes no transfer, and the next one 
 // Houses 11 and 12 both have a game in a dead end with a parcel waiting, so that there's something
 // for each control to do. Back leads from house 12 to house 11.
 fn open_two_games() -> BrowserTab {
-  tab = open_on_touch_screen("/?house=1")
-  tab.set_frame_rate(4)
-  games = `[[11,{"route":[5,1,0]}],[12,{"route":[5,0,2,3,2,3]}]]`
-  tab.store(:local, "progress", "\{\"visits\":{games},\"has_sound\":false}")
+  tab = open_silent("/?house=1", has_touch: true)
+  save(tab, [
+    (:street(11), Visit { route: [5, 1, 0] }),
+    (:street(12), Visit { route: [5, 0, 2, 3, 2, 3] }),
+  ])
+
   tab.visit("/?house=11")
   tab.click("Houses")
   tab.click(css("nav a[href='?house=12']"))
@@ -262,7 +257,7 @@ test "a parcel that's being dragged doesn't become one of the other house's" {
 
 test "a press does nothing in a house that Back has to load afresh" {
   set_time_limit(120s)
-  (tab, means) = (open_on_touch_screen("/?house=1"), Means.all[each(0..3)])
+  (tab, means) = (open_silent("/?house=1", has_touch: true, frame_rate: 60), Means.all[each(0..3)])
   tab.visit("/?house=2")
   put_down(tab, means, "Load the keys")
   tab.back()
@@ -315,7 +310,7 @@ test "Undo takes both halves of a double click, and Redo each repeat of its key"
 }
 
 test "a long touch that ends in no click doesn't cost Deliver its next tap" {
-  tab = open_on_touch_screen("/?house=1")
+  tab = open_silent("/?house=1", has_touch: true, frame_rate: 60)
   play(tab, "bread")
   tab.finger_down("Unload the bread", 10.0, 10.0)
   wait(1s)

@@ -1,7 +1,7 @@
 // Tests of what's in view, and what can be reached, in a small window.
-import json
-import test_tabs { BoundingBox, BrowserTab, css, open_blank_tab, wait }
+import test_tabs { BoundingBox, BrowserTab, css, wait }
 import ./house { Address }
+import ./opening { resume, silent_tab }
 import ./reading { score }
 
 with test_tabs
@@ -9,12 +9,10 @@ with test_tabs
 // A tab, and the size of its window.
 data Screen { tab: BrowserTab, width: Int, height: Int }
 
-fn open(address: Str, size: (Int, Int), has_touch: Bool = true) -> Screen {
-  tab = open_blank_tab()
-  if has_touch { tab.add_touch_screen() }
+fn open_screen(address: Str, size: (Int, Int), has_touch: Bool = true) -> Screen {
+  tab = silent_tab(has_touch: has_touch)
   tab.resize(size.0, size.1)
   tab.set_reduced_motion(true)
-  tab.store(:local, "progress", `{"has_sound":false}`)
   tab.visit(address)
   Screen { tab, width: size.0, height: size.1 }
 }
@@ -73,7 +71,7 @@ fn Screen.expect_all_reachable(self) {
 
 test "at 400% zoom, each of lane 7's buttons can be scrolled into view, and so can Houses again" {
   set_time_limit(120s)
-  open("/?lane=7", (480, 230), has_touch: false).expect_all_reachable()
+  open_screen("/?lane=7", (480, 230), has_touch: false).expect_all_reachable()
 }
 
 test "in a window of any shape, every control can be scrolled into view, and its words fit it" {
@@ -81,7 +79,7 @@ test "in a window of any shape, every control can be scrolled into view, and its
   size = each((320, 200), (480, 230), (568, 320), (844, 340), (540, 520), (320, 480), (1280, 600))
 
   // These have the most parcels in the street, and the most buttons in the Lane.
-  screen = open(each("/?house=12", "/?lane=7"), size)
+  screen = open_screen(each("/?house=12", "/?lane=7"), size)
   screen.expect_all_reachable()
   expect not screen.tab.overflows_horizontally(css("button, li"))
 }
@@ -91,7 +89,7 @@ fn Screen.shows_warning(self) -> Bool {
 }
 
 test "on a phone either way up, lane 2's dead end is on the screen until it's backed out of" {
-  screen = open("/?lane=2", each((390, 664), (844, 340)))
+  screen = open_screen("/?lane=2", each((390, 664), (844, 340)))
   tab = screen.tab
   tab.tap(each(css(".parcel.dog"), "Load the dog"))
   wait(1s)
@@ -106,24 +104,13 @@ test "on a phone either way up, lane 2's dead end is on the screen until it's ba
 }
 
 test "a double click on the dog or its button leaves one transfer, and the warning" {
-  screen = open("/?lane=2", each((390, 664), (844, 340)))
+  screen = open_screen("/?lane=2", each((390, 664), (844, 340)))
   screen.tab.double_click(each(css(".parcel.dog"), "Load the dog"))
   wait(1s)
   expect score(screen.tab) == ["1", "8"] and screen.shows_warning()
 }
 
 const phones = [(390, 664), (844, 340), (390, 800)]
-
-// Opens a house with a saved game, which is given as the codes of its moves.
-fn Screen.resume(self, address: Address, route: List<Int>) {
-  progress = match address {
-    :street(number) => json.fill(`{"visits":[[?,{"route":?}]],"has_sound":false}`, number, route)
-    :lane(number) => json.fill(`{"lane_visits":[[?,{"route":?}]],"has_sound":false}`, number, route)
-  }
-
-  @tab.store(:local, "progress", progress)
-  @tab.visit("/{address.link()}")
-}
 
 // The shortest way into a dead end, in each set house that has one and in a made-up house that's as
 // tall as any.
@@ -148,9 +135,9 @@ const dead_ends: List<(Address, List<Int>)> = [
 
 test "in any house, and wherever the page is scrolled to, a warning appears on the screen" {
   set_time_limit(120s)
-  (screen, is_at_bottom) = (open("/", phones[each(0..3)]), each(false, true))
+  (screen, is_at_bottom) = (open_screen("/", phones[each(0..3)]), each(false, true))
   for (address, route) in dead_ends {
-    screen.resume(address, route)
+    resume(screen.tab, address, route)
     screen.tab.press("z")
     wait(100ms)
     if is_at_bottom { screen.scroll(2000.0) }
@@ -164,7 +151,7 @@ test "in any house, and wherever the page is scrolled to, a warning appears on t
 test "with a warning on the screen, every control can still be reached" {
   set_time_limit(120s)
   (address, key) = each(("/?house=12", "1"), ("/?lane=7", "4"))
-  screen = open(address, each((390, 664), (844, 340), (480, 230)))
+  screen = open_screen(address, each((390, 664), (844, 340), (480, 230)))
   screen.tab.press(key)
   wait(1s)
   expect screen.tab.is_visible("Back up 1")
@@ -173,7 +160,7 @@ test "with a warning on the screen, every control can still be reached" {
 
 test "the keyboard's focus doesn't hide under the warning" {
   set_time_limit(120s)
-  screen = open("/?house=12", each((390, 664), (844, 340)), has_touch: false)
+  screen = open_screen("/?house=12", each((390, 664), (844, 340)), has_touch: false)
   screen.tab.press("1")
   wait(1s)
   screen.tab.focus("How to play")
@@ -190,7 +177,7 @@ test "the keyboard's focus doesn't hide under the warning" {
 test "Back up ignores the second half of a double click or tap, though it appears right there" {
   set_time_limit(120s)
   (is_tap, gap) = each((true, 100ms), (true, 300ms), (false, 100ms), (false, 900ms))
-  screen = open("/?house=11", (844, 340))
+  screen = open_screen("/?house=11", (844, 340))
   tab = screen.tab
 
   // The brick's button is brought to the bottom edge.
@@ -223,7 +210,7 @@ fn Screen.says(self, sentence: Str) -> Bool {
 
 test "at 390 by 800, house 12 says why the bread is aboard, under its picture and every button" {
   set_time_limit(120s)
-  screen = open("/?house=12", (390, 800), has_touch: each(true, false))
+  screen = open_screen("/?house=12", (390, 800), has_touch: each(true, false))
   for key in "6 1 3 4 1 5 6 2 5 3 1 5 6 2 5 6 5 d".words() { screen.tab.press(key) }
   wait(1s)
   expect score(screen.tab) == ["19", "20"] and screen.tab.is_visible("Back up 1")
@@ -234,7 +221,7 @@ test "at 390 by 800, house 12 says why the bread is aboard, under its picture an
 
 test "at 390 by 664, house 11 says why the fish is aboard, with or without a warning" {
   set_time_limit(120s)
-  (screen, is_warned) = (open("/?house=11", (390, 664)), each(true, false))
+  (screen, is_warned) = (open_screen("/?house=11", (390, 664)), each(true, false))
   tab = screen.tab
   if not is_warned { tab.tap("Warn me at dead ends") }
   for item in ["brick", "fish", "dog"] {
@@ -266,10 +253,10 @@ const passes: List<(Address, List<Int>, Int)> = [
 
 test "wherever the page is scrolled to, each parcel that's passed over is explained on the screen" {
   set_time_limit(120s)
-  (screen, is_warned) = (open("/", phones[each(0..3)]), each(true, false))
+  (screen, is_warned) = (open_screen("/", phones[each(0..3)]), each(true, false))
   tab = screen.tab
   for (address, route, count) in passes {
-    screen.resume(address, route)
+    resume(screen.tab, address, route)
     if not is_warned { tab.click("Warn me at dead ends") }
     for pixels in [-2000.0, 2000.0] {
       screen.scroll(pixels)
@@ -286,9 +273,9 @@ test "wherever the page is scrolled to, each parcel that's passed over is explai
 
 test "with a warning and two explanations on the screen, every control can still be reached" {
   set_time_limit(120s)
-  screen = open("/", each((390, 664), (844, 340), (480, 230)))
+  screen = open_screen("/", each((390, 664), (844, 340), (480, 230)))
   (address, route, _) = passes[4]
-  screen.resume(address, route)
+  resume(screen.tab, address, route)
   screen.tab.press("d")
   wait(1s)
   expect screen.tab.count(css(".dead-end")) == 1

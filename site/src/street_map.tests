@@ -1,4 +1,6 @@
 import test_tabs { css, open_blank_tab, open_tab, wait }
+import ./opening { save }
+import ./progress { Visit }
 import ./reading { play, score }
 
 with test_tabs
@@ -40,7 +42,7 @@ test "it keeps the history too, though the link that opened the house had more i
 
 test "walking on leads to the first far house that isn't solved" {
   tab = open_tab("/")
-  tab.store(:local, "progress", `{"visits":[[13,{"best":20}],[14,{"route":[0]}]]}`)
+  save(tab, [(:street(13), Visit { best: 20 }), (:street(14), Visit { route: [0] })])
   tab.click("Houses")
   tab.click("Walk on to No. 14")
   expect tab.texts(css("h2 small")) == ["No. 14"]
@@ -70,7 +72,7 @@ test "today's house goes by the player's own date" {
 
 test "the map shows the Lane with its own stars, and opens its houses" {
   tab = open_tab("/")
-  tab.store(:local, "progress", `{"lane_visits":[[1,{"best":6}],[8,{"best":22}]]}`)
+  save(tab, [(:lane(1), Visit { best: 6 }), (:lane(8), Visit { best: 22 })])
   tab.click("Houses")
   expect tab.texts(css(".total")) == ["0 of 36 stars", "5 of 24 stars"]
   expect tab.count(css(".lane a")) == 8 and tab.count(css(".lane [aria-current]")) == 0

@@ -2,6 +2,7 @@ import random
 import test_tabs { BrowserTab, css, open_tab, wait }
 import ./first_houses { houses }
 import ./model { State }
+import ./opening { open_silent }
 import ./reading { basket_floors, score }
 
 // House 4 has three parcels, and a dead end is never far away.
@@ -107,15 +108,8 @@ fn expect_shown(tab: BrowserTab, stacks: Stacks) {
   expect tab.has_text(css(".news"), "in another tab") == stacks.was_cleared
 }
 
-fn open_house(address: Str = "/?house=4") -> BrowserTab {
-  tab = open_tab(address)
-  if tab.is_visible("Turn sound off") { tab.click("Turn sound off") }
-  tab.set_frame_rate(4)
-  tab
-}
-
 fn expect_page_to_follow(steps: [Step]) {
-  tab = open_house()
+  tab = open_silent("/?house=4")
   var stacks = Stacks {}
   for step in steps {
     take_step(tab, edit stacks, step)
@@ -153,7 +147,7 @@ fn Stacks.catch_up(edit self, route: [Int]) {
 }
 
 fn expect_tabs_to_share(moves: [(Side, Step)]) {
-  tabs = [open_house(), open_house()]
+  tabs = [open_silent("/?house=4"), open_silent("/?house=4")]
   var models = [Stacks {}, Stacks {}]
   for (side, step) in moves {
     (acting, watching) = (Int(side), 1 - Int(side))
@@ -216,7 +210,7 @@ test "nothing but playing changes the game or its history" with test_tabs {
     [:bread, :bread, :keys, :dog, :dog, :keys],
   ]
 
-  tab = open_house(address: each("/?house=4&from=mail", "/?house=04#top"))
+  tab = open_silent(each("/?house=4&from=mail", "/?house=04#top"))
   var stacks = Stacks {}
   for step in games[each(0..3)] { take_step(tab, edit stacks, step) }
   for aside in Aside.all {
@@ -234,8 +228,8 @@ test "a tab that was taken to the start says so until its game changes, whatever
     [:bread, :bread, :keys, :dog, :dog, :keys],
   ]
 
-  tab = open_house(address: "/?house=4&from=mail")
-  (elsewhere, other) = (open_house(address: "/?house=3"), open_house())
+  tab = open_silent("/?house=4&from=mail")
+  (elsewhere, other) = (open_silent("/?house=3"), open_silent("/?house=4"))
   var stacks = Stacks {}, others = Stacks {}
   for step in causes[each(0..3)] {
     take_step(other, edit others, step)
