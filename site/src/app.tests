@@ -1,6 +1,7 @@
 import test_tabs { BrowserTab, css, open_tab, wait }
 import ./opening { open_silent }
-import ./reading { basket_floors, drawn_rope, floor_of, loop_floors, play, position, score }
+import ./playing { play }
+import ./reading { basket_floors, drawn_rope, floor_of, loop_floors, places, position, score }
 
 with test_tabs
 
@@ -136,7 +137,7 @@ test "parcels and neighbors are drawn in their own bays, with the right weights"
   expect tab.count(css(".wants-fish .art-fish")) == 1
     and tab.count(css(".parcel.fish .art-fish")) == 1
   expect tab.count(css(".happy")) == 0
-  expect tab.texts(css(".about small"))[2] == "On floor 5, just a weight"
+  expect places(tab)[2] == "On floor 5, just a weight"
   play(tab, "fish")
   expect position(tab, ".parcel.fish").0 == 351.0
   expect floor_of(tab, ".parcel.fish") == basket_floors(tab)[1]

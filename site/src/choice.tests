@@ -1,6 +1,7 @@
 import test_tabs { BrowserTab, css, open_tab, role, wait }
 import ./opening { resume, silent_tab }
-import ./reading { floor_of, score }
+import ./playing { press_keys }
+import ./reading { floor_of, places, score }
 
 with test_tabs
 
@@ -32,7 +33,7 @@ test "picking a parcel with two transfers offers both, with their forecasts, and
 
 test "pressing its key again, or Enter, picks neither" {
   tab = bread_at_shared_window()
-  for key in ["1", "1", "enter"] { tab.press(key) }
+  press_keys(tab, "1 1 enter")
   expect score(tab) == ["2", "4"]
 }
 
@@ -51,7 +52,7 @@ test "either can be chosen in the menu, by pointer, touch or keyboard" {
     }
   }
 
-  expect tab.texts(css(".about small")) == [place] and score(tab) == ["3", "4"]
+  expect places(tab) == [place] and score(tab) == ["3", "4"]
   tab.press("z")
   expect score(tab) == ["2", "4"]
 }

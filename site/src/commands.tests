@@ -1,5 +1,5 @@
 import test_tabs { css, open_tab, wait }
-import ./reading { score }
+import ./reading { news, score }
 
 with test_tabs
 
@@ -10,7 +10,7 @@ test "a house can be played from the keyboard" {
     wait(500ms)
   }
 
-  expect tab.texts(css(".news p")) == ["Unload the keys.", "You can finish in 1 more transfer."]
+  expect news(tab) == ["Unload the keys.", "You can finish in 1 more transfer."]
   tab.press("1")
   wait(3s)
   expect score(tab) == ["3", "3", "3"] and tab.is_focused("Next house")

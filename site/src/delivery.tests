@@ -1,26 +1,22 @@
-import test_tabs { BrowserTab, css, role, wait }
+import test_tabs { css, role, wait }
 import ./first_houses { basket }
 import ./lane_houses
 import ./model
 import ./opening { open_silent }
 import ./parcel { Parcel, Sill }
-import ./reading { basket_floors, floor_of, play, press_buttons, score }
+import ./playing { open_after, play, played, press_buttons, press_keys }
+import ./reading { basket_floors, floor_of, news, places, score }
 import ./street
 import ./timeline { Timeline }
 
-fn played(number: Int, route: [Int]) -> Building {
-  start = first_houses.houses[number - 1].start
-  Timeline.resume(start, route.map(Move.from_code)).turn().building
-}
-
 test "a press delivers in the order of the list, and not of loading" {
-  expect press(played(7, [])) == []
-  expect press(played(7, [1, 0])) == [Move { at: 0 }, Move { at: 1 }]
+  expect press(played(:street(7), []).building) == []
+  expect press(played(:street(7), [1, 0]).building) == [Move { at: 0 }, Move { at: 1 }]
 }
 
 test "a parcel that's carried away before its turn stays aboard" {
   // The brick, the fish and the dog are loaded.
-  building = played(11, [5, 1, 0])
+  building = played(:street(11), [5, 1, 0]).building
   expect handover(building, 1) == Move { at: 1 } and press(building) == [Move { at: 0 }]
 }
 
@@ -54,17 +50,6 @@ test "so it is at every position in the Lane" {
   set_time_limit(120s)
   expect_model_to_agree(lane_houses.houses[each(0..8)].start)
 }
-
-// Opens a house, and moves these parcels by their keys.
-fn open_after(address: Str, keys: Str, has_touch: Bool = false) -> BrowserTab {
-  tab = open_silent(address, has_touch: has_touch)
-  for key in keys.words() { tab.press(key) }
-  wait(5s)
-  tab
-}
-
-fn news(tab: BrowserTab) -> List<Text> { tab.texts(css(".news p")) }
-fn places(tab: BrowserTab) -> List<Text> { tab.texts(css(".about small")) }
 
 test "in house 1, D does nothing until the bread is waiting, and then wins" with test_tabs {
   tab = open_silent("/")
@@ -233,7 +218,7 @@ test "in house 16, a press strands the melon, where another order wins in par" w
   expect tab.has_text(css("[aria-live]"), "moved away before the melon could be delivered.")
   expect score(tab) == ["8", "9"]
   tab.click("Back up 2")
-  for key in "2 1 3".words() { tab.press(key) }
+  press_keys(tab, "2 1 3")
   wait(5s)
   expect tab.is_visible(role(:img, "3 of 3 stars")) and score(tab) == ["9", "9", "9"]
 }

@@ -1,6 +1,7 @@
 import test_tabs { css, open_tab, role, wait }
 import ./opening { open_almost_won }
-import ./reading { basket_floors, play, score }
+import ./playing { follow_hints, play, press_keys }
+import ./reading { basket_floors, news, places, score }
 
 with test_tabs
 
@@ -17,7 +18,7 @@ test "a win leads to the next house, and Back returns" {
 test "a parcel that isn't level with its basket stays where it is, and says why" {
   tab = open_tab("/?house=3")
   play(tab, "cake")
-  expect tab.texts(css(".news p")) == ["Red is on floor 3, so it can't reach the cake."]
+  expect news(tab) == ["Red is on floor 3, so it can't reach the cake."]
   expect score(tab) == ["0", "5"] and basket_floors(tab) == [3.0, 2.0, 3.0, 3.0, 5.0]
   expect tab.count(css(".ready")) == 1 and tab.count(css(".ready.geranium")) == 1
 }
@@ -48,7 +49,7 @@ test "a slow win earns fewer stars, and only a better one replaces it" {
 
 test "a win that's undone keeps its score through a reload, and can be won again" {
   tab = open_tab("/?house=1")
-  for key in "1 1 z".words() { tab.press(key) }
+  press_keys(tab, "1 1 z")
   tab.reload()
   expect score(tab) == ["1", "2", "2"]
   tab.press("1")
@@ -83,10 +84,10 @@ test "a tab says why its game has gone, when another tab wins it or starts it ov
   set_time_limit(120s)
   (first, second) = (open_tab("/?house=7"), open_tab("/?house=7"))
   for tab in [first, second] { tab.set_frame_rate(4) }
-  for key in "1 2 4 5 3 4 5 d".words() { first.press(key) }
+  press_keys(first, "1 2 4 5 3 4 5 d")
   wait(10s)
   expect first.is_visible("All delivered!") and score(first) == ["10", "10", "10"]
-  expect score(second) == ["0", "10", "10"] and second.texts(css(".news p")) == [cleared]
+  expect score(second) == ["0", "10", "10"] and news(second) == [cleared]
   expect not first.is_visible(cleared)
   second.click("Undo")
   wait(1s)
@@ -182,10 +183,10 @@ test "a game that was saved before there was a Lane opens as it was left" {
   tab.visit("/")
   expect tab.address() == "/?house=12" and score(tab) == ["2", "20"]
   expect basket_floors(tab) == [4.0, 6.0, 3.0, 5.0, 2.0]
-  places = tab.texts(css(".about small"))
-  expect places[0] == "In Red, wanted on floor 4" and places[2] == "In Green, wanted on floor 3"
+  expect places(tab)[0] == "In Red, wanted on floor 4"
+  expect places(tab)[2] == "In Green, wanted on floor 3"
   tab.press("1")
-  expect tab.texts(css(".about small"))[0] == "Delivered to floor 4"
+  expect places(tab)[0] == "Delivered to floor 4"
 }
 
 test "Next house goes along the Lane, and after the eighth there's the map" {
@@ -226,13 +227,7 @@ test "the hints win the street's last house in par, and nothing leads on from it
   tab = open_tab("/?house=999999")
   tab.set_frame_rate(4)
   expect tab.texts(css("h2")) == ["No. 999999 Maple Court"]
-  for _ in 0..9 {
-    tab.click("Hint")
-    tab.click(css("button.hinted"))
-    wait(500ms)
-  }
-
-  wait(5s)
+  follow_hints(tab, 9)
   expect tab.is_visible("All delivered!") and score(tab) == ["9", "9", "9"]
   expect tab.count(css(".victory a, .victory button")) == 0
 }

@@ -1,7 +1,8 @@
-import test_tabs { BrowserTab, css, open_tab, role, wait }
+import test_tabs { BrowserTab, css, open_tab, role }
 import ./model
 import ./opening { open_silent }
-import ./reading { basket_floors, floor_of, offers, play, position, press_buttons, score }
+import ./playing { follow_hints, play, press_buttons }
+import ./reading { basket_floors, floor_of, news, offers, places, position, score }
 import ./search
 
 test "the houses are numbered in order, and their pars rise" {
@@ -53,7 +54,7 @@ test "a parcel changes columns only at a shared window that's level with its bas
 
 fn hint(tab: BrowserTab) -> List<Text> {
   tab.click("Hint")
-  tab.texts(css(".news p"))
+  news(tab)
 }
 
 test "in house 1, the bread changes baskets at Green 3" with test_tabs {
@@ -99,7 +100,7 @@ test "in house 2, loading the dog first is a dead end" with test_tabs {
   tab = open_silent("/?lane=2")
   play(tab, "dog keys")
   expect basket_floors(tab) == [5.0, 5.0, 4.0, 3.0, 3.0] and tab.is_visible("Back up 1")
-  expect tab.texts(css(".news p")) == ["Violet is on floor 3, so it can't reach the keys."]
+  expect news(tab) == ["Violet is on floor 3, so it can't reach the keys."]
 }
 
 fn both_at_violet_3() -> BrowserTab {
@@ -133,7 +134,7 @@ test "a reload, a second tab, Undo and Redo keep the way that the dog went" with
   press_buttons(first, ["Load the dog into Violet"])
   expect basket_floors(first) == [5.0, 5.0, 4.0, 5.0, 1.0] and first.is_visible("Back up 1")
   play(first, "keys")
-  expect first.texts(css(".news p"))
+  expect news(first)
     == ["Blue is on floor 5 and Violet is on floor 1, so neither can reach the keys."]
 
   first.reload()
@@ -143,21 +144,15 @@ test "a reload, a second tab, Undo and Redo keep the way that the dog went" with
 
   tab = [first, watching][each(0, 1)]
   tab.click("Undo")
-  expect tab.texts(css(".about small"))[0] == "At Violet 3, wanted at Violet 1"
+  expect places(tab)[0] == "At Violet 3, wanted at Violet 1"
   tab.click("Redo")
-  expect tab.texts(css(".about small"))[0] == "In Violet, wanted at Violet 1"
+  expect places(tab)[0] == "In Violet, wanted at Violet 1"
 }
 
 test "the hints alone solve the Lane's hardest house in par" with test_tabs {
   set_time_limit(120s)
   tab = open_silent("/?lane=8")
-  for _ in 0..22 {
-    tab.click("Hint")
-    tab.click(css("button.hinted"))
-    wait(500ms)
-  }
-
-  wait(5s)
+  follow_hints(tab, 22)
   expect tab.is_visible(role(:img, "3 of 3 stars")) and score(tab) == ["22", "22", "22"]
 }
 

@@ -1,6 +1,7 @@
 import test_tabs { css, open_tab, role, wait }
 import ./opening { resume, silent_tab }
-import ./reading { basket_floors, play, score }
+import ./playing { follow_hints, play }
+import ./reading { basket_floors, news, places, score }
 
 with test_tabs
 
@@ -8,11 +9,11 @@ test "the list and the count follow a parcel from its window to its home" {
   tab = open_tab("/")
   expect score(tab) == ["0", "2"]
   expect tab.texts(css(".about b")) == ["Bread, 2 lb"]
-  expect tab.texts(css(".about small")) == ["On floor 5, wanted on floor 1"]
+  expect places(tab) == ["On floor 5, wanted on floor 1"]
   tab.click("Load the bread")
   wait(3s)
-  expect tab.texts(css(".about small")) == ["In Green, wanted on floor 1"]
-  expect tab.texts(css(".news p")) == [
+  expect places(tab) == ["In Green, wanted on floor 1"]
+  expect news(tab) == [
     "Bread loaded into Green.",
     "Green (5 lb) lifts Red (2 lb) by 1 floor.",
     "Green (5 lb) lifts Blue (2 lb) by 1 floor.",
@@ -20,7 +21,7 @@ test "the list and the count follow a parcel from its window to its home" {
     "Green (5 lb) lifts Violet (3 lb) by 1 floor.",
   ]
   tab.click("Unload the bread")
-  expect tab.texts(css(".about small")) == ["Delivered to floor 1"]
+  expect places(tab) == ["Delivered to floor 1"]
   expect score(tab) == ["2", "2", "2"]
 }
 
@@ -63,7 +64,7 @@ test "the win is shown once the picture has caught up, and the parcels then stay
 test "a hint points at one parcel, until something changes" {
   tab = open_tab("/?house=2")
   tab.click("Hint")
-  expect tab.texts(css(".news p")) == ["Load the keys.", "You can finish in 3 more transfers."]
+  expect news(tab) == ["Load the keys.", "You can finish in 3 more transfers."]
   expect tab.count(css(".pointer")) == 1 and tab.count(css(".keys .pointer")) == 1
   expect tab.attribute(css(".hinted"), "aria-label") == "Load the keys"
   play(tab, "keys")
@@ -74,13 +75,7 @@ test "the hints alone solve the hardest house in par" {
   set_time_limit(120s)
   tab = open_tab("/?house=12")
   tab.set_frame_rate(4)
-  for _ in 0..20 {
-    tab.click("Hint")
-    tab.click(css(".hinted"))
-    wait(500ms)
-  }
-
-  wait(5s)
+  follow_hints(tab, 20)
   expect tab.is_visible(role(:img, "3 of 3 stars")) and score(tab) == ["20", "20", "20"]
 }
 

@@ -1,7 +1,8 @@
 import test_tabs { BrowserTab, css, open_tab, wait }
 import ./opening { open_silent, save }
+import ./playing { play }
 import ./progress { Visit }
-import ./reading { floor_of, play, score }
+import ./reading { floor_of, news, places, score }
 
 with test_tabs
 
@@ -17,7 +18,7 @@ test "a long touch on a parcel or its button shows its forecast, and makes no tr
   target = each(css(".parcel.brick .reach"), "Load the brick")
   touch(tab, target, each(450ms, 3s))
   expect score(tab) == ["0", "3"] and floor_of(tab, ".forecast.tint-violet") == 1.0
-  expect tab.texts(css(".news p")) == [
+  expect news(tab) == [
     "Forecast",
     "Load the brick: Yellow rises to 5, Green rises to 3, Blue rises to 5, Violet sinks to 1.",
   ]
@@ -29,7 +30,7 @@ test "a long touch on a parcel or its button shows its forecast, and makes no tr
 test "a long touch on a parcel that's out of reach says why" {
   tab = open_silent("/?house=3", has_touch: true, frame_rate: 60)
   touch(tab, "Load the cake", 1s)
-  expect tab.texts(css(".news p")) == ["Red is on floor 3, so it can't reach the cake."]
+  expect news(tab) == ["Red is on floor 3, so it can't reach the cake."]
 }
 
 test "a parcel with two transfers has a forecast for each, in the picture, the list and the menu" {
@@ -38,8 +39,7 @@ test "a parcel with two transfers has a forecast for each, in the picture, the l
   wait(1s)
   into_green = "Load the bread into Green: Yellow rises to 5, Green sinks to 1."
   touch(tab, css(".parcel.bread .reach"), 1s)
-  expect tab.texts(css(".news p"))[1..]
-    == ["Load the bread into Yellow: No basket moves.", into_green]
+  expect news(tab)[1..] == ["Load the bread into Yellow: No basket moves.", into_green]
 
   is_menu = each(true, false)
   if is_menu { touch(tab, css(".parcel.bread .reach"), 100ms) }
@@ -48,7 +48,7 @@ test "a parcel with two transfers has a forecast for each, in the picture, the l
     css(if is_menu { "[role=menuitem]:nth-child(2)" } else { "li button:nth-child(2)" }),
     1s,
   )
-  expect tab.texts(css(".news p"))[1..] == [into_green]
+  expect news(tab)[1..] == [into_green]
   expect floor_of(tab, ".forecast.tint-green") == 1.0 and score(tab) == ["2", "4"]
 }
 
@@ -294,8 +294,7 @@ test "quick clicks on two different parcels both count" {
   wait(100ms)
   tab.click("Load the brick")
   expect score(tab)[0] == "2"
-  expect tab.texts(css(".about small"))
-    == ["In Blue, wanted on floor 5", "In Violet, just a weight"]
+  expect places(tab) == ["In Blue, wanted on floor 5", "In Violet, just a weight"]
 }
 
 test "Undo takes both halves of a double click, and Redo each repeat of its key" {

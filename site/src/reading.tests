@@ -1,5 +1,5 @@
-// Helpers that read the picture back, as a person looking at it would.
-import test_tabs { BrowserTab, css, wait }
+// Helpers that read the page back, as a person looking at it would.
+import test_tabs { BrowserTab, css }
 
 fn number(text: Str) -> F64 { text.to_float() else panic("`{text}` isn't a number") }
 
@@ -43,21 +43,10 @@ pub fn loop_floors(tab: BrowserTab) -> List<F64> {
 // The figures under the story: the transfers, par, and the best score if there is one.
 pub fn score(tab: BrowserTab) -> List<Text> { tab.texts(css("section dd")) }
 
-// Presses each of these buttons, and waits for the baskets to settle.
-pub fn press_buttons(tab: BrowserTab, labels: [Str]) {
-  for label in labels {
-    tab.click(label)
-    wait(3s)
-  }
-}
-
 // What the list's buttons offer, as they're labeled on the screen.
 pub fn offers(tab: BrowserTab) -> List<Text> { tab.texts(css("li button")) }
 
-// Clicks each of these parcels in the picture, and waits for the baskets to settle.
-pub fn play(tab: BrowserTab, items: Str) {
-  for item in items.words() {
-    tab.click(css(".parcel.{item}"))
-    wait(3s)
-  }
-}
+// Where the list says that each parcel is, and where it's wanted.
+pub fn places(tab: BrowserTab) -> List<Text> { tab.texts(css(".about small")) }
+
+pub fn news(tab: BrowserTab) -> List<Text> { tab.texts(css(".news p")) }

@@ -2,6 +2,7 @@
 import test_tabs { BoundingBox, BrowserTab, css, wait }
 import ./house { Address }
 import ./opening { resume, silent_tab }
+import ./playing { press_keys }
 import ./reading { score }
 
 with test_tabs
@@ -211,7 +212,7 @@ fn Screen.says(self, sentence: Str) -> Bool {
 test "at 390 by 800, house 12 says why the bread is aboard, under its picture and every button" {
   set_time_limit(120s)
   screen = open_screen("/?house=12", (390, 800), has_touch: each(true, false))
-  for key in "6 1 3 4 1 5 6 2 5 3 1 5 6 2 5 6 5 d".words() { screen.tab.press(key) }
+  press_keys(screen.tab, "6 1 3 4 1 5 6 2 5 3 1 5 6 2 5 6 5 d")
   wait(1s)
   expect score(screen.tab) == ["19", "20"] and screen.tab.is_visible("Back up 1")
   expect screen.says("Violet moved away before the bread could be delivered.")

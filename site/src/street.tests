@@ -2,7 +2,7 @@ import codec
 import sha256
 import test_tabs { css, open_tab }
 import ./house { Number }
-import ./reading { score }
+import ./reading { places, score }
 import ./search
 import ./words
 
@@ -101,8 +101,7 @@ test "the page makes up the same houses" with test_tabs {
     expect tab.texts(css("h2")) == ["No. {number} {house.name}"]
     expect score(tab) == ["0", "{house.par}"]
     expect tab.attribute(css(".stage svg"), "aria-label") == words.describe(house.start)
-    expect tab.texts(css(".about small"))
-      == house.start.parcels.map(it => words.whereabouts(house.start, it))
+    expect places(tab) == house.start.parcels.map(it => words.whereabouts(house.start, it))
     expect tab.texts(css(".about span")) == house.start.parcels.map(it => "{it.item.title()},")
   }
 }

@@ -1,7 +1,8 @@
 import test_tabs { css, open_blank_tab, open_tab, wait }
 import ./opening { save }
+import ./playing { play }
 import ./progress { Visit }
-import ./reading { play, score }
+import ./reading { score }
 
 with test_tabs
 

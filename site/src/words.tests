@@ -1,18 +1,9 @@
 import ./first_houses { houses }
 import ./lane_houses
-import ./move { Move }
-
-fn played(number: Int, route: [Int]) -> Turn {
-  var turn = Turn { building: houses[number - 1].start }
-  for at in route {
-    turn = turn.after(Move { at }) else panic("the route has a transfer that's refused")
-  }
-
-  turn
-}
+import ./playing { played }
 
 test "each pull gets a line, with the weights that caused it" {
-  expect report(played(2, [0, 1])) == [
+  expect report(played(:street(2), [0, 1])) == [
     "Brick loaded into Violet.",
     "Violet (6 lb) lifts Yellow (1 lb) by 1 floor.",
     "Violet (6 lb) lifts Blue (2 lb) by 2 floors.",
@@ -25,7 +16,7 @@ test "when nothing moves, it says whether friction or the stops are the reason" 
   high = rope.Basket { ..low, pounds: 1, floor: 5 }
   expect why_still(Building([low, high], [], 0))
     == "Nothing moves: no basket with room to sink outweighs one with room to rise."
-  expect report(played(2, [0, 0])) == [
+  expect report(played(:street(2), [0, 0])) == [
     "Keys left on floor 3.",
     "Nothing moves: Violet outweighs Yellow by 1 lb, and friction holds that.",
   ]
@@ -36,7 +27,7 @@ test "a refusal says where the basket is" {
 }
 
 test "the picture's description has each basket's weight, floor and stops" {
-  expect describe(played(2, [0]).building)
+  expect describe(played(:street(2), [0]).building)
     == "A house with a friction of 1 lb."
       + " Red (5 lb) is on floor 2, with stops at 2 and 5."
       + " Yellow (1 lb) is on floor 4, with stops at 3 and 5."
@@ -46,22 +37,13 @@ test "the picture's description has each basket's weight, floor and stops" {
 }
 
 test "the last delivery ends the story" {
-  expect report(played(2, [0, 1, 0])) == ["Keys delivered to floor 5.", "That's everything."]
-}
-
-// A negative code crosses: -1 is the first parcel, and -2 the second.
-fn played_in_lane(number: Int, codes: [Int]) -> Turn {
-  var turn = Turn { building: lane_houses.houses[number - 1].start }
-  for code in codes {
-    turn = turn.after(Move.from_code(code)) else panic("the route has a transfer that's refused")
-  }
-
-  turn
+  expect report(played(:street(2), [0, 1, 0]))
+    == ["Keys delivered to floor 5.", "That's everything."]
 }
 
 test "in the Lane, a window is named by its column too" {
   route = [0, -1, 0, 0]
-  turns = List.filled_by(5, done => played_in_lane(1, route[..done]))
+  turns = List.filled_by(5, done => played(:lane(1), route[..done]))
   expect turns.map(it => whereabouts(it.building, it.building.parcels[0])) == [
     "At Yellow 5, wanted at Green 1",
     "In Yellow, wanted at Green 1",
@@ -78,7 +60,7 @@ test "in the Lane, a window is named by its column too" {
 }
 
 test "a hint in the Lane says which basket or window" {
-  (aboard, ashore) = (played_in_lane(1, [0]).building, played_in_lane(1, [0, -1]).building)
+  (aboard, ashore) = (played(:lane(1), [0]).building, played(:lane(1), [0, -1]).building)
   expect aboard.moves_of(0).map(move => hint(aboard, move, 3)[0])
     == ["Unload the bread at Yellow 3.", "Unload the bread at Green 3."]
   expect ashore.moves_of(0).map(move => hint(ashore, move, 2)[0])
@@ -86,9 +68,9 @@ test "a hint in the Lane says which basket or window" {
 }
 
 test "a refusal names each basket that serves the window" {
-  expect why_refused(played_in_lane(2, [0]).building, 1)
+  expect why_refused(played(:lane(2), [0]).building, 1)
     == "Violet is on floor 3, so it can't reach the keys."
-  expect why_refused(played_in_lane(2, [1, 0, -1, 1, 0]).building, 1)
+  expect why_refused(played(:lane(2), [1, 0, -1, 1, 0]).building, 1)
     == "Blue is on floor 5 and Violet is on floor 1, so neither can reach the keys."
 }
 
