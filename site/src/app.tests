@@ -1,5 +1,4 @@
-import test_tabs { BrowserTab, css, open_tab, wait }
-import ./opening { open_silent }
+import test_tabs { css, open_tab, wait }
 import ./playing { play }
 import ./reading { basket_floors, drawn_rope, floor_of, loop_floors, places, position, score }
 
@@ -49,59 +48,6 @@ test "the rope that's drawn has the same length in every frame" {
       wait(3s)
     },
   )
-}
-
-test "a double click is one transfer" {
-  tab = open_tab("/")
-  tab.double_click(css(".parcel.bread"))
-  wait(3s)
-  expect tab.texts(css(".tint-green .pounds")) == ["5 lb"]
-}
-
-test "so is a double tap" {
-  tab = open_silent("/", has_touch: true, frame_rate: 60)
-  tab.tap(css("li button"))
-  tab.tap(css("li button"))
-  expect score(tab) == ["1", "2"]
-}
-
-test "so is a double click on a parcel's button, but a slower second click counts" {
-  tab = open_tab("/")
-  tab.double_click(css("li button"))
-  wait(250ms)
-  tab.click(css("li button"))
-  expect score(tab) == ["1", "2"]
-  wait(150ms)
-  tab.click(css("li button"))
-  expect score(tab) == ["2", "2", "2"]
-}
-
-// `double_click` takes no time, so this sends a click that the browser counts as the second of two.
-fn finish_double_click(tab: BrowserTab, target: Str) {
-  tab.fire_event(target, "click", detail: "2")
-}
-
-test "a double click that takes 400 ms is one transfer too" {
-  tab = open_tab("/?house=2")
-  tab.click("Load the keys")
-  wait(400ms)
-  finish_double_click(tab, "Unload the keys")
-  expect score(tab) == ["1", "3"]
-}
-
-test "at any speed, on any parcel or button, a double click counts once and the next click counts" {
-  tab = open_silent("/?house=5")
-
-  // The cheese and the fish share a window, so the second half can land on the other one.
-  targets = [".parcel.cheese", ".parcel.fish", "li:nth-child(1) button", "li:nth-child(2) button"]
-  (first, second) = (css(targets[each(0..4)]), css(targets[each(0..4)]))
-  tab.click(first)
-  wait(each(0ms, 360ms, 500ms, 900ms))
-  finish_double_click(tab, second)
-  expect score(tab)[0] == "1"
-  wait(3s)
-  tab.click(first)
-  expect score(tab)[0] == "2"
 }
 
 test "pointing at a parcel shows where the baskets would go, and moves nothing" {

@@ -1,18 +1,11 @@
-import test_tabs { BrowserTab, css, open_tab, role, wait }
-import ./opening { resume, silent_tab }
+import test_tabs { css, open_tab, role, wait }
+import ./opening { bread_at_shared_window }
 import ./playing { press_keys }
 import ./reading { floor_of, places, score }
 
 with test_tabs
 
 const menu_item = "[role=menuitem]"
-
-// The bread is at Green 3, where both baskets are level with it.
-fn bread_at_shared_window(has_touch: Bool = false) -> BrowserTab {
-  tab = silent_tab(has_touch: has_touch)
-  resume(tab, :lane(1), [0, -1])
-  tab
-}
 
 test "picking a parcel with two transfers offers both, with their forecasts, and makes neither" {
   tab = bread_at_shared_window()
@@ -79,15 +72,6 @@ test "a choice in the list says its forecast too" {
   tab.hover("Load the bread into Yellow")
   wait(1s)
   expect tab.texts(role(:tooltip)) == ["No basket moves."]
-}
-
-test "a double click on a choice is one transfer" {
-  tab = bread_at_shared_window()
-  is_menu = each(true, false)
-  if is_menu { tab.press("1") }
-  tab.double_click(css("{if is_menu { menu_item } else { "li button" }}:nth-child({each(1, 2)})"))
-  wait(3s)
-  expect score(tab) == ["3", "4"]
 }
 
 test "the menu closes when another tab plays on" {

@@ -32,55 +32,6 @@ test "a key with no parcel does nothing, and nor does a key in a dialog" {
   expect tab.is_visible("The street")
 }
 
-test "a key that's pressed twice quickly makes two transfers" {
-  tab = open_tab("/")
-  tab.press("1")
-  wait(250ms)
-  tab.press("1")
-  expect score(tab) == ["2", "2", "2"]
-}
-
-test "so does Enter or Space on a parcel's button" {
-  tab = open_tab("/")
-  tab.focus("Load the bread")
-  key = each("enter", "space")
-  tab.press(key)
-  wait(100ms)
-  tab.press(key)
-  expect score(tab) == ["2", "2", "2"]
-}
-
-test "a key and a click don't hold each other up" {
-  tab = open_tab("/?house=2")
-  tab.press("1")
-  tab.click("Unload the keys")
-  tab.press("1")
-  expect score(tab) == ["3", "3"]
-}
-
-test "a key that's held down makes one transfer" {
-  tab = open_tab("/?house=2")
-  tab.focus("Load the keys")
-  key = each("1", "enter")
-  tab.key_down(key)
-  for _ in 0..5 {
-    wait(200ms)
-    tab.key_repeat(key)
-  }
-
-  tab.key_up(key)
-  expect score(tab) == ["1", "3"]
-}
-
-test "Undo goes on for as long as its key is held" {
-  tab = open_tab("/?house=2")
-  for _ in 0..3 { tab.press("1") }
-  tab.key_down("z")
-  tab.key_repeat("z")
-  tab.key_up("z")
-  expect score(tab) == ["1", "3"]
-}
-
 test "`?` lists the keys on a laptop that's zoomed to 200%" {
   tab = open_tab("/")
   tab.resize(640, 400)

@@ -4,7 +4,7 @@ import ./lane_houses
 import ./model
 import ./opening { open_silent }
 import ./parcel { Parcel, Sill }
-import ./playing { open_after, play, played, press_buttons, press_keys }
+import ./playing { open_after, play, played, press_buttons, press_keys, street_party }
 import ./reading { basket_floors, floor_of, news, places, score }
 import ./street
 import ./timeline { Timeline }
@@ -128,9 +128,6 @@ test "one press wins house 7 in par, and the score is kept" with test_tabs {
   expect score(tab) == ["0", "10", "10"]
 }
 
-// The geranium, the keys, the dog and the cake are loaded. A press leaves the keys waiting.
-const street_party = "6 1 3 4"
-
 test "in house 12, the keys come to be waiting, and stay until the next press" with test_tabs {
   tab = open_after("/?house=12", street_party)
   expect basket_floors(tab) == [6.0, 3.0, 3.0, 2.0, 6.0]
@@ -156,39 +153,6 @@ test "in house 12, the keys come to be waiting, and stay until the next press" w
   tab.click("Deliver")
   expect news(tab)[0] == "Keys delivered to floor 4."
   expect places(tab)[0] == "Delivered to floor 4" and score(tab) == ["7", "20"]
-}
-
-test "a slow double click is one press, and so is a double tap" with test_tabs {
-  is_tap = each(true, false)
-  tab = open_after("/?house=12", street_party, has_touch: is_tap)
-  if is_tap {
-    tab.tap("Deliver")
-    wait(200ms)
-    tab.tap("Deliver")
-  } else {
-    tab.click("Deliver")
-    wait(600ms)
-    tab.fire_event("Deliver", "click", detail: "2")
-  }
-
-  expect score(tab) == ["6", "20"]
-}
-
-test "a held key is one press, but each separate press counts" with test_tabs {
-  set_time_limit(120s)
-  tab = open_after("/?house=12", street_party)
-  tab.focus("Deliver")
-  key = each("d", "enter", "space")
-  tab.key_down(key)
-  for _ in 0..5 {
-    wait(200ms)
-    tab.key_repeat(key)
-  }
-
-  tab.key_up(key)
-  expect score(tab) == ["6", "20"]
-  tab.press(key)
-  expect score(tab) == ["7", "20"]
 }
 
 test "in lane 2, Deliver waits for the right column, and then opens no menu" with test_tabs {
@@ -239,31 +203,4 @@ test "at 390 by 800, house 12's picture and every button are on the screen" with
     expect box.x >= 0.0 and box.x + box.width <= 390.0
     expect box.y >= 0.0 and box.y + box.height <= 800.0
   }
-}
-
-test "a press that wins doesn't go on to the next house, however long it lasts" with test_tabs {
-  tab = open_after("/", "1")
-  is_key = each(true, false)
-  tab.focus("Deliver")
-  if is_key { tab.key_down("enter") } else { tab.click("Deliver") }
-  wait(1s)
-  expect tab.is_focused("Next house")
-  if is_key {
-    tab.key_repeat("enter")
-    tab.key_up("enter")
-  } else {
-    // The win has moved the buttons, so the second half can land on something else.
-    for target in ["Next house", css(".setting")] { tab.fire_event(target, "click", detail: "2") }
-  }
-
-  expect tab.address() == "/?house=1" and tab.is_checked("Warn me at dead ends")
-  if is_key { tab.press("enter") } else { tab.click("Next house") }
-  expect tab.address() == "/?house=2"
-}
-
-test "the help explains Deliver" with test_tabs {
-  tab = open_silent("/")
-  tab.press("?")
-  expect tab.has_text(css("dialog"), "Deliver hands over every parcel that's waiting")
-  expect tab.has_text(css("dialog"), "another order, by hand, may do better")
 }

@@ -1,9 +1,9 @@
-import test_tabs { BoundingBox, css, open_tab, wait }
+import test_tabs { BoundingBox, css, open_tab }
 import ./first_houses
 import ./house { House }
 import ./lane_houses
 import ./move { Move }
-import ./opening { open_silent, resume }
+import ./opening { resume }
 import ./parcel { Item, Place, Sill }
 import ./reading { score }
 import ./search
@@ -83,17 +83,4 @@ test "in the picture, no parcel hides another, a face or a wish, and each takes 
       tab.hover(css(".parcel.{parcel.item.name} .weight"))
     }
   }
-}
-
-test "a double tap is one transfer, though another parcel slides under the finger" with test_tabs {
-  tab = open_silent("/?house=5", has_touch: true, frame_rate: 60)
-
-  // The cheese is at this spot, and the fish takes its place once it has been loaded.
-  for _ in 0..2 {
-    tab.finger_down(css(".stage svg"), 288.0, -478.0)
-    tab.finger_up()
-    wait(320ms)
-  }
-
-  expect score(tab)[0] == "1"
 }

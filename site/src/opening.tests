@@ -52,3 +52,10 @@ pub fn open_almost_won(address: Address) -> (BrowserTab, Move) {
   resume(tab, address, win[..win.size - 1].map(move => move.code()))
   (tab, win[win.size - 1])
 }
+
+// Opens lane 1, where the bread is at Green 3, and both baskets are level with it.
+pub fn bread_at_shared_window(has_touch: Bool = false) -> BrowserTab {
+  tab = silent_tab(has_touch: has_touch)
+  resume(tab, :lane(1), [0, -1])
+  tab
+}

@@ -56,3 +56,7 @@ pub fn follow_hints(tab: BrowserTab, transfers: Int) {
 
   wait(5s)
 }
+
+// The keys that load the geranium, the keys, the dog and the cake in house 12. A press of Deliver
+// then leaves the keys waiting, so a second press would show.
+pub const street_party = "6 1 3 4"

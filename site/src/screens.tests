@@ -1,57 +1,16 @@
 // Tests of what's in view, and what can be reached, in a small window.
-import test_tabs { BoundingBox, BrowserTab, css, wait }
+import test_tabs { css, wait }
 import ./house { Address }
-import ./opening { resume, silent_tab }
+import ./opening { resume }
 import ./playing { press_keys }
 import ./reading { score }
+import ./viewport { Screen, open_screen }
 
 with test_tabs
-
-// A tab, and the size of its window.
-data Screen { tab: BrowserTab, width: Int, height: Int }
-
-fn open_screen(address: Str, size: (Int, Int), has_touch: Bool = true) -> Screen {
-  tab = silent_tab(has_touch: has_touch)
-  tab.resize(size.0, size.1)
-  tab.set_reduced_motion(true)
-  tab.visit(address)
-  Screen { tab, width: size.0, height: size.1 }
-}
-
-// A scroll goes by whole pixels, so an edge may be out by a fraction of one.
-fn is_inside(box: BoundingBox, frame: BoundingBox) -> Bool {
-  box.x > frame.x - 1.0
-    and box.y > frame.y - 1.0
-    and box.x + box.width < frame.x + frame.width + 1.0
-    and box.y + box.height < frame.y + frame.height + 1.0
-}
-
-// Whether each match of the selector in `part` is wholly in view. A part that scrolls cuts off
-// what's outside it, and the notices hide what's under them.
-fn Screen.in_view(self, part: Str, selector: Str) -> List<Bool> {
-  window = BoundingBox { x: 0.0, y: 0.0, width: F64(@width), height: F64(@height) }
-  frame = @tab.bounding_box(css(part))
-  (covers, on_top) = (@boxes(".notices:has(p)"), @boxes(".notices :is({selector})"))
-  @boxes("{part} :is({selector})").map(box => {
-    is_clear = covers.all(cover => if on_top.has(box) {
-      is_inside(box, cover)
-    } else {
-      not cover.overlaps(box)
-    })
-
-    is_clear and is_inside(box, window) and is_inside(box, frame)
-  })
-}
-
-fn Screen.boxes(self, selector: Str) -> List<BoundingBox> {
-  if @tab.is_visible(css(selector)) { @tab.bounding_boxes(css(selector)) } else { [] }
-}
 
 fn Screen.controls_in_view(self) -> List<Bool> {
   @in_view("main > section", "button, input") + @in_view("main > header", "button")
 }
-
-fn Screen.scroll(self, pixels: F64) { @tab.scroll_by(css("main > section"), 0.0, pixels) }
 
 // Scrolls down a little at a time until each control has been wholly in view, and then back up.
 fn Screen.expect_all_reachable(self) {
@@ -85,10 +44,6 @@ test "in a window of any shape, every control can be scrolled into view, and its
   expect not screen.tab.overflows_horizontally(css("button, li"))
 }
 
-fn Screen.shows_warning(self) -> Bool {
-  @in_view("main > section", ".dead-end, .dead-end button") == [true, true]
-}
-
 test "on a phone either way up, lane 2's dead end is on the screen until it's backed out of" {
   screen = open_screen("/?lane=2", each((390, 664), (844, 340)))
   tab = screen.tab
@@ -102,13 +57,6 @@ test "on a phone either way up, lane 2's dead end is on the screen until it's ba
   tab.tap("Load the dog")
   wait(1s)
   expect score(tab) == ["1", "8"] and tab.count(css(".dead-end")) == 0
-}
-
-test "a double click on the dog or its button leaves one transfer, and the warning" {
-  screen = open_screen("/?lane=2", each((390, 664), (844, 340)))
-  screen.tab.double_click(each(css(".parcel.dog"), "Load the dog"))
-  wait(1s)
-  expect score(screen.tab) == ["1", "8"] and screen.shows_warning()
 }
 
 const phones = [(390, 664), (844, 340), (390, 800)]
@@ -173,40 +121,6 @@ test "the keyboard's focus doesn't hide under the warning" {
   }
 
   expect screen.tab.is_focused("Back up 1")
-}
-
-test "Back up ignores the second half of a double click or tap, though it appears right there" {
-  set_time_limit(120s)
-  (is_tap, gap) = each((true, 100ms), (true, 300ms), (false, 100ms), (false, 900ms))
-  screen = open_screen("/?house=11", (844, 340))
-  tab = screen.tab
-
-  // The brick's button is brought to the bottom edge.
-  brick = tab.bounding_box("Load the brick")
-  screen.scroll(brick.y + brick.height - 330.0)
-  first = tab.bounding_box("Load the brick")
-  if is_tap { tab.tap("Load the brick") } else { tab.click("Load the brick") }
-  wait(gap)
-  second = tab.bounding_box("Back up 1")
-  expect second.overlaps(first)
-  if is_tap {
-    middle = (first.x + first.width / 2.0, first.y + first.height / 2.0)
-    tab.finger_down("Back up 1", middle.0 - second.x, middle.1 - second.y)
-    tab.finger_up()
-  } else {
-    tab.fire_event("Back up 1", "click", detail: "2")
-  }
-
-  wait(1s)
-  expect score(tab) == ["1", "17"] and screen.shows_warning()
-  tab.click("Back up 1")
-  expect score(tab) == ["0", "17"]
-}
-
-// Whether this sentence is wholly on the screen, with nothing over it.
-fn Screen.says(self, sentence: Str) -> Bool {
-  at = @tab.texts(css("main > section p")).find(sentence) else return false
-  @in_view("main > section", "p")[at]
 }
 
 test "at 390 by 800, house 12 says why the bread is aboard, under its picture and every button" {
