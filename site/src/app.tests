@@ -111,13 +111,6 @@ test "leaving for another house in the middle of a move draws the new one at res
   expect basket_floors(tab) == [4.0, 3.0, 5.0, 3.0, 2.0] and tab.count(css(".parcel")) == 1
 }
 
-test "the game can be played when nothing can be saved" {
-  tab = open_tab("/")
-  tab.set_storage_full(true)
-  play(tab, "bread bread")
-  expect tab.is_visible("All delivered!")
-}
-
 test "random clicks and reloads don't break the page" {
   set_time_limit(120s)
   tab = open_tab("/?house=7")

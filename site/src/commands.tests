@@ -31,18 +31,3 @@ test "a key with no parcel does nothing, and nor does a key in a dialog" {
   tab.press("s")
   expect tab.is_visible("The street")
 }
-
-test "`?` lists the keys on a laptop that's zoomed to 200%" {
-  tab = open_tab("/")
-  tab.resize(640, 400)
-  tab.press("?")
-  expect tab.is_visible("Move the bread")
-}
-
-test "at any width, the help lists every key, and fits" {
-  tab = open_tab("/?house=4")
-  tab.resize(each(320, 480, 640, 832, 1280), 600)
-  tab.press("?")
-  expect tab.texts(css("dialog dd")) == ["1", "2", "3", "D", "Z", "Y", "R", "H", "S", "?"]
-  expect not tab.overflows_horizontally(css("dialog"))
-}

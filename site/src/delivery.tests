@@ -1,4 +1,4 @@
-import test_tabs { css, role, wait }
+import test_tabs { css, open_tab, role, wait }
 import ./first_houses { basket }
 import ./lane_houses
 import ./model
@@ -175,6 +175,20 @@ test "in house 11, the page says why the fish wasn't delivered with the dog" wit
     == ["Yellow moved away before the fish could be delivered."]
 }
 
+test "why a parcel stayed aboard outlasts a hint and a refusal, but not Undo and Redo"
+    with test_tabs {
+  moved_away = "Yellow moved away before the fish could be delivered."
+  tab = open_tab("/?house=11")
+  press_keys(tab, "6 2 1 d h")
+  expect tab.is_visible(moved_away)
+  tab.press("3")
+  expect tab.is_visible(moved_away)
+  expect news(tab) == ["Yellow is on floor 2, so it can't reach the keys."]
+  press_keys(tab, "z y")
+  wait(1s)
+  expect score(tab)[0] == "4" and tab.is_visible("Back up 4") and not tab.is_visible(moved_away)
+}
+
 test "in house 16, a press strands the melon, where another order wins in par" with test_tabs {
   set_time_limit(120s)
   tab = open_after("/?house=16", "3 5 4 1 5 2 d")
@@ -193,14 +207,4 @@ test "the news of a press outlasts an idle D, but not another tab's move" with t
   open_silent("/?house=7").press("4")
   wait(1s)
   expect news(tab)[0] == "Brick loaded into Green."
-}
-
-test "at 390 by 800, house 12's picture and every button are on the screen" with test_tabs {
-  tab = open_after("/?house=12", "{street_party} d", has_touch: each(true, false))
-  tab.resize(390, 800)
-  expect tab.is_visible("Back up 2") and not tab.overflows_horizontally(css("html"))
-  for box in tab.bounding_boxes(css(".stage, button")) {
-    expect box.x >= 0.0 and box.x + box.width <= 390.0
-    expect box.y >= 0.0 and box.y + box.height <= 800.0
-  }
 }

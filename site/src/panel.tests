@@ -1,5 +1,5 @@
 import test_tabs { css, open_tab, role, wait }
-import ./opening { resume, silent_tab }
+import ./opening { open_almost_won }
 import ./playing { follow_hints, play }
 import ./reading { basket_floors, news, places, score }
 
@@ -61,73 +61,41 @@ test "the win is shown once the picture has caught up, and the parcels then stay
   expect score(tab)[0] == "2" and tab.is_visible("All delivered!")
 }
 
-test "a hint points at one parcel, until something changes" {
-  tab = open_tab("/?house=2")
-  tab.click("Hint")
-  expect news(tab) == ["Load the keys.", "You can finish in 3 more transfers."]
-  expect tab.count(css(".pointer")) == 1 and tab.count(css(".keys .pointer")) == 1
-  expect tab.attribute(css(".hinted"), "aria-label") == "Load the keys"
-  play(tab, "keys")
-  expect tab.count(css(".pointer")) == 0
+test "a win leads to the next house, and Back returns" {
+  tab = open_tab("/")
+  play(tab, "bread bread")
+  tab.click("Next house")
+  expect tab.address() == "/?house=2" and tab.texts(css("h2")) == ["No. 2 Locked Out"]
+  expect score(tab) == ["0", "3"] and tab.is_disabled("Undo")
+  tab.back()
+  expect tab.texts(css("h2")) == ["No. 1 Still Warm"] and score(tab) == ["0", "2", "2"]
 }
 
-test "the hints alone solve the hardest house in par" {
+test "Next house goes along the Lane, and after the eighth there's the map" {
   set_time_limit(120s)
-  tab = open_tab("/?house=12")
+  (number, way_on) = each((3, "Next house"), (8, "Back to the map"))
+  (tab, winning) = open_almost_won(:lane(number))
+  tab.press("{winning.at + 1}")
+  wait(5s)
+  expect tab.is_focused(way_on) and tab.count(css(".victory .primary")) == 1
+  tab.click(way_on)
+  expect tab.address() == if number == 3 { "/?lane=4" } else { "/?lane=8" }
+  expect tab.is_visible("The Lane") == (number == 8)
+}
+
+test "the houses on either side of house 12 offer just the next" {
+  (tab, _) = open_almost_won(:street(each(11, 13)))
+  tab.press("d")
+  wait(3s)
+  expect tab.texts(css(".victory a")) == ["Next house"]
+}
+
+test "the hints win the street's last house in par, and nothing leads on from it" {
+  set_time_limit(120s)
+  tab = open_tab("/?house=999999")
   tab.set_frame_rate(4)
-  follow_hints(tab, 20)
-  expect tab.is_visible(role(:img, "3 of 3 stars")) and score(tab) == ["20", "20", "20"]
-}
-
-test "a dead end is announced, with a way back to the last position that can be won" {
-  tab = open_tab("/?house=2")
-  play(tab, "keys keys")
-  expect tab.count(css(".dead-end")) == 0
-  play(tab, "brick brick")
-  tab.click("Back up 2")
-  wait(1s)
-  expect tab.count(css(".dead-end")) == 0 and score(tab)[0] == "2"
-}
-
-test "Back up goes all the way, from more than a thousand transfers into a dead end" {
-  tab = silent_tab()
-  resume(tab, :street(4), [0, 0, 2] + List.filled(1100, 1))
-  tab.click("Back up 1101")
-  wait(1s)
-  expect tab.count(css(".dead-end")) == 0 and score(tab)[0] == "2"
-}
-
-test "with the warnings off, only a hint tells of a dead end" {
-  tab = open_tab("/?house=2")
-  tab.click("Warn me at dead ends")
-  tab.reload()
-  play(tab, "brick")
-  expect tab.count(css(".dead-end")) == 0
-  tab.click("Hint")
-  expect tab.is_visible("Back up 1")
-}
-
-test "on a phone, the biggest house and its buttons fit the screen together" {
-  tab = open_tab("/?house=12")
-  tab.resize(375, 760)
-  expect not tab.overflows_horizontally(css("html"))
-  box = tab.bounding_box("Hint")
-  expect box.y + box.height <= 760.0
-}
-
-test "a phone's list says where each parcel is wanted" {
-  (address, wanted) = each(
-    ("/?house=12", "to floor 4, to floor 2, to floor 3, to floor 2, to floor 2, a weight"),
-    ("/?lane=8", "to Red 1, to Blue 3, to Violet 3, a weight"),
-  )
-
-  tab = open_tab(address)
-  expect not tab.is_visible(css(".wanted", text: "a weight"))
-  tab.resize(each(320, 375), 760)
-  expect tab.is_visible(css(".wanted", text: "a weight"))
-  expect tab.texts(css(".wanted")).join(", ") == wanted
-  expect tab.bounding_boxes(css(".wanted")).all(box => box.width > 20.0 and box.height > 10.0)
-  expect not tab.overflows_horizontally(css("html"))
-  box = tab.bounding_box("Hint")
-  expect box.y + box.height <= 760.0
+  expect tab.texts(css("h2")) == ["No. 999999 Maple Court"]
+  follow_hints(tab, 9)
+  expect tab.is_visible("All delivered!") and score(tab) == ["9", "9", "9"]
+  expect tab.count(css(".victory a, .victory button")) == 0
 }

@@ -1,8 +1,8 @@
 // Tests of what's in view, and what can be reached, in a small window.
-import test_tabs { css, wait }
+import test_tabs { css, open_tab, wait }
 import ./house { Address }
-import ./opening { resume }
-import ./playing { press_keys }
+import ./opening { open_almost_won, resume }
+import ./playing { open_after, press_keys, street_party }
 import ./reading { score }
 import ./viewport { Screen, open_screen }
 
@@ -195,4 +195,83 @@ test "with a warning and two explanations on the screen, every control can still
   wait(1s)
   expect screen.tab.count(css(".dead-end")) == 1
   screen.expect_all_reachable()
+}
+
+test "on a phone, the biggest house and its buttons fit the screen together" {
+  tab = open_tab("/?house=12")
+  tab.resize(375, 760)
+  expect not tab.overflows_horizontally(css("html"))
+  box = tab.bounding_box("Hint")
+  expect box.y + box.height <= 760.0
+}
+
+test "a phone's list says where each parcel is wanted" {
+  (address, wanted) = each(
+    ("/?house=12", "to floor 4, to floor 2, to floor 3, to floor 2, to floor 2, a weight"),
+    ("/?lane=8", "to Red 1, to Blue 3, to Violet 3, a weight"),
+  )
+
+  tab = open_tab(address)
+  expect not tab.is_visible(css(".wanted", text: "a weight"))
+  tab.resize(each(320, 375), 760)
+  expect tab.is_visible(css(".wanted", text: "a weight"))
+  expect tab.texts(css(".wanted")).join(", ") == wanted
+  expect tab.bounding_boxes(css(".wanted")).all(box => box.width > 20.0 and box.height > 10.0)
+  expect not tab.overflows_horizontally(css("html"))
+  box = tab.bounding_box("Hint")
+  expect box.y + box.height <= 760.0
+}
+
+test "at 390 by 800, house 12's picture and every button are on the screen" {
+  tab = open_after("/?house=12", "{street_party} d", has_touch: each(true, false))
+  tab.resize(390, 800)
+  expect tab.is_visible("Back up 2") and not tab.overflows_horizontally(css("html"))
+  for box in tab.bounding_boxes(css(".stage, button")) {
+    expect box.x >= 0.0 and box.x + box.width <= 390.0
+    expect box.y >= 0.0 and box.y + box.height <= 800.0
+  }
+}
+
+test "a win in house 12 offers the Lane as well as house 13, and both fit a phone" {
+  set_time_limit(120s)
+  (way_on, address) = each(("Next house", "/?house=13"), ("Try the Lane", "/?lane=1"))
+  (tab, _) = open_almost_won(:street(12))
+  tab.resize(390, 800)
+  tab.press("d")
+  wait(3s)
+  expect tab.texts(css(".victory a")) == ["Next house", "Try the Lane"]
+  expect tab.is_focused("Next house")
+  expect tab.bounding_boxes(css("button, a")).all(box => box.y + box.height <= 800.0)
+  tab.click(way_on)
+  expect tab.address() == address
+}
+
+test "opened from the Lane, the map shows both that house and Close" {
+  set_time_limit(120s)
+  (width, height) = each((390, 800), (800, 390), (1280, 720))
+  tab = open_tab("/?lane={each(1, 8)}")
+  tab.resize(width, height)
+  tab.click("Houses")
+  wait(1s)
+  (map, close) = (tab.bounding_box(css("dialog")), tab.bounding_box("Close"))
+  house = tab.bounding_box(css("[aria-current]"))
+  expect 0.0 <= map.y <= close.y and close.y + close.height <= house.y
+  expect house.y + house.height <= map.y + map.height <= F64(height)
+  tab.click("Close")
+  expect tab.count(css("dialog")) == 0
+}
+
+test "`?` lists the keys on a laptop that's zoomed to 200%" {
+  tab = open_tab("/")
+  tab.resize(640, 400)
+  tab.press("?")
+  expect tab.is_visible("Move the bread")
+}
+
+test "at any width, the help lists every key, and fits" {
+  tab = open_tab("/?house=4")
+  tab.resize(each(320, 480, 640, 832, 1280), 600)
+  tab.press("?")
+  expect tab.texts(css("dialog dd")) == ["1", "2", "3", "D", "Z", "Y", "R", "H", "S", "?"]
+  expect not tab.overflows_horizontally(css("dialog"))
 }

@@ -83,18 +83,3 @@ test "the map shows the Lane with its own stars, and opens its houses" {
   expect tab.texts(css("[aria-current] b")) == ["1. Pass It On"]
   expect tab.is_focused(css(".lane [aria-current]"))
 }
-
-test "opened from the Lane, the map shows both that house and Close" {
-  set_time_limit(120s)
-  (width, height) = each((390, 800), (800, 390), (1280, 720))
-  tab = open_tab("/?lane={each(1, 8)}")
-  tab.resize(width, height)
-  tab.click("Houses")
-  wait(1s)
-  (map, close) = (tab.bounding_box(css("dialog")), tab.bounding_box("Close"))
-  house = tab.bounding_box(css("[aria-current]"))
-  expect 0.0 <= map.y <= close.y and close.y + close.height <= house.y
-  expect house.y + house.height <= map.y + map.height <= F64(height)
-  tab.click("Close")
-  expect tab.count(css("dialog")) == 0
-}
