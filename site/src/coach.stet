@@ -42,23 +42,26 @@ pub live steps_back: Int? = if not game.is_moving and @advice is some(:back_up(c
   none
 }
 
-pub live why_aboard: List<Text> = if game.just_delivered is some(count) {
+pub live why_aboard: List<Text> = if game.latest_change is :delivered(count) {
   words.why_aboard(game.timeline, count)
 } else {
   []
 }
 
-live latest: List<Text> = match (game.question, @advice) {
+// A hint in a dead end has no sentence, since the warning answers it.
+live answer: List<Text>? = match (game.question, @advice) {
   (some(:refused(at)), _) => [words.why_refused(game.building, at)]
   (some(:forecast(target)), _) => words.preview(game.building, game.moves_for(target))
   (some(:hint), some(:transfer(move, left))) => words.hint(game.building, move, left)
-  _ if game.just_delivered is some(count) => words.report_press(game.timeline, count)
-  _ if game.just_cleared => []
-  else => words.report(game.turn)
+  else => none
 }
 
-// A hint or a forecast changes nothing, so word of another tab stays under it.
-pub live news: List<Text> = if game.just_cleared { @latest + [words.cleared] } else { @latest }
+// An answer takes the place of a report, but word of another tab stays under it.
+pub live news: List<Text> = match game.latest_change {
+  :ordinary => @answer else words.report(game.turn)
+  :delivered(count) => @answer else words.report_press(game.timeline, count)
+  :reset_by_other_tab => (@answer else []) + [words.reset_by_other_tab]
+}
 
 pub fn back_up() {
   if @steps_back is some(count) { game.back_up(count) }

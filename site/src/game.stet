@@ -34,11 +34,10 @@ pub var aimed: Target? = none
 // A parcel with two transfers has been picked, and its menu is open.
 pub var choosing: Index? = none
 
-// If the latest change was a press of Deliver, how many transfers it made.
-pub var just_delivered: Int? = none
-
-// The latest change was another tab's, and took this tab's game to the start.
-pub var just_cleared = false
+// What brought the game to where it is. A change is `ordinary` if the turn that it led to says all
+// that there is to tell, as after one transfer or Undo.
+pub type Change = ordinary | delivered(transfers: Int) | reset_by_other_tab
+pub var latest_change = Change.ordinary
 
 pub live turn = @timeline.turn()
 pub live building = @turn.building
@@ -80,7 +79,7 @@ fn enter(address: Address) {
   @house = street.house_at(address)
   @timeline = Timeline.resume(@house.start, @saved_route)
   @motion = Playback(@building)
-  drop_questions()
+  note_change(:ordinary)
 }
 
 // A house has one saved game, so a tab that fell behind another would save its own over it.
@@ -91,8 +90,7 @@ task follow_other_tabs {
   was_at_start = @transfers == 0
   @timeline.catch_up(@saved_route)
   @motion.rewind_to(@building)
-  drop_questions()
-  @just_cleared = @transfers == 0 and not was_at_start
+  note_change(if @transfers == 0 and not was_at_start { :reset_by_other_tab } else { :ordinary })
 }
 
 // The transfers that picking this could mean.
@@ -122,7 +120,7 @@ pub fn stop_choosing() {
 
 fn transfer(move: Move) {
   carry_out(move)
-  note_change()
+  save_change(:ordinary)
   sounds.play(if @building.parcels[move.at].is_delivered() { :delivery } else { :lift })
 }
 
@@ -130,8 +128,7 @@ pub fn deliver() {
   moves = copy @deliveries
   if moves.is_empty() { return }
   for move in moves { carry_out(move) }
-  note_change()
-  @just_delivered = moves.size
+  save_change(:delivered(moves.size))
   sounds.play(:delivery)
 }
 
@@ -170,18 +167,19 @@ pub fn ask_for_forecast(target: Target) {
 
 fn show_jump() {
   @motion.rewind_to(@building)
-  note_change()
+  save_change(:ordinary)
 }
 
-fn note_change() {
-  drop_questions()
+// Only what's played in this tab is saved. Any other change came from what was saved already.
+fn save_change(change: Change) {
+  note_change(change)
   saved.record(@house.address, @turn)
 }
 
-fn drop_questions() {
+// The question and the menu were about the position before, so they go.
+fn note_change(change: Change) {
+  @latest_change = change
   @question = none
-  @just_delivered = none
-  @just_cleared = false
   stop_choosing()
 }
 

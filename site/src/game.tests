@@ -33,7 +33,8 @@ test "a tab that was left open doesn't save its old game over another tab's" {
   expect score(forgotten) == ["5", "6"]
 }
 
-const cleared = "This game was won or started over in another tab, and Undo brings it back."
+const reset_by_other_tab =
+  "This game was won or started over in another tab, and Undo brings it back."
 
 test "a tab says why its game has gone, when another tab wins it or starts it over" {
   set_time_limit(120s)
@@ -42,25 +43,29 @@ test "a tab says why its game has gone, when another tab wins it or starts it ov
   press_keys(first, "1 2 4 5 3 4 5 d")
   wait(10s)
   expect first.is_visible("All delivered!") and score(first) == ["10", "10", "10"]
-  expect score(second) == ["0", "10", "10"] and news(second) == [cleared]
-  expect not first.is_visible(cleared)
+  expect score(second) == ["0", "10", "10"] and news(second) == [reset_by_other_tab]
+  expect not first.is_visible(reset_by_other_tab)
   second.click("Undo")
   wait(1s)
-  for tab in [first, second] { expect score(tab)[0] == "7" and not tab.is_visible(cleared) }
+  for tab in [first, second] {
+    expect score(tab)[0] == "7" and not tab.is_visible(reset_by_other_tab)
+  }
+
   first.click("Restart")
   wait(1s)
-  expect second.is_visible(cleared) and not first.is_visible(cleared)
+  expect second.is_visible(reset_by_other_tab) and not first.is_visible(reset_by_other_tab)
 }
 
 test "word of another tab stays under a refusal and a hint, until the next transfer" {
   (first, second) = (open_tab("/?house=3"), open_tab("/?house=3"))
   press_keys(first, "3 r")
   second.press("1")
-  expect news(second) == ["Red is on floor 3, so it can't reach the cake.", cleared]
+  expect news(second) == ["Red is on floor 3, so it can't reach the cake.", reset_by_other_tab]
   second.press("h")
-  expect news(second) == ["Load the geranium.", "You can finish in 5 more transfers.", cleared]
+  expect news(second)
+    == ["Load the geranium.", "You can finish in 5 more transfers.", reset_by_other_tab]
   second.press("3")
-  expect score(second)[0] == "1" and not second.is_visible(cleared)
+  expect score(second)[0] == "1" and not second.is_visible(reset_by_other_tab)
 }
 
 test "no other tab is blamed for a game that couldn't be saved, or was tampered with" {
@@ -75,7 +80,7 @@ test "no other tab is blamed for a game that couldn't be saved, or was tampered 
 
   tab.click("Turn sound off")
   wait(1s)
-  expect not tab.is_visible(cleared) and score(tab)[0] == if is_full { "1" } else { "0" }
+  expect not tab.is_visible(reset_by_other_tab) and score(tab)[0] == if is_full { "1" } else { "0" }
 }
 
 test "an address that names no house opens the first" {

@@ -75,7 +75,7 @@ fn whole(control: Control) -> Control {
 // A win moves the controls, so the second half of a double click on Deliver can land on a link or a
 // switch. The panel passes every click here.
 pub fn cancel_rest_of_delivery(event: PointerEvent) {
-  if click_of(event.click_count) == :second and game.just_delivered is not none {
+  if click_of(event.click_count) == :second and game.latest_change is :delivered(_) {
     event.prevent_default()
   }
 }

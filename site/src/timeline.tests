@@ -30,7 +30,7 @@ data Stacks {
   past: List<List<Int>> = [],
   future: List<List<Int>> = [],
   // The latest change was another tab's, and took this one to the start.
-  was_cleared: Bool = false,
+  was_reset: Bool = false,
 }
 
 fn Stacks.go_to(edit self, take route: List<Int>) {
@@ -56,7 +56,7 @@ fn Stacks.follow(edit self, step: Step) {
     :back_up => for _ in 0..steps_back(@route) { @follow(:undo) }
   }
 
-  if step == :reload or @past.size != earlier_steps { @was_cleared = false }
+  if step == :reload or @past.size != earlier_steps { @was_reset = false }
 }
 
 test "a Timeline agrees with two stacks of routes" (steps: List<Step>) {
@@ -105,7 +105,7 @@ fn expect_shown(tab: BrowserTab, stacks: Stacks) {
     == if count > 0 { "Back up {count}" } else { none }
   expect tab.is_disabled("Undo") == stacks.past.is_empty()
   expect tab.is_disabled("Redo") == stacks.future.is_empty()
-  expect tab.has_text(css(".news"), "in another tab") == stacks.was_cleared
+  expect tab.has_text(css(".news"), "in another tab") == stacks.was_reset
 }
 
 fn expect_page_to_follow(steps: [Step]) {
@@ -143,7 +143,7 @@ fn Stacks.catch_up(edit self, route: [Int]) {
   if @unfinished() == route { return }
   if route.size < @route.size or route[..@route.size] != @route { @go_to([]) }
   while @route.size < route.size { @go_to(route[..@route.size + 1].list()) }
-  @was_cleared = route.is_empty()
+  @was_reset = route.is_empty()
 }
 
 fn expect_tabs_to_share(moves: [(Side, Step)]) {
@@ -236,7 +236,7 @@ test "a tab that was taken to the start says so until its game changes, whatever
     stacks.catch_up(others.unfinished())
   }
 
-  expect stacks.was_cleared
+  expect stacks.was_reset
   for aside in Aside.all {
     take_aside(tab, aside)
     expect_shown(tab, stacks)
@@ -244,6 +244,6 @@ test "a tab that was taken to the start says so until its game changes, whatever
 
   expect not elsewhere.has_text(css(".news"), "in another tab")
   take_step(tab, edit stacks, each(Step.undo, Step.bread, Step.reload))
-  expect not stacks.was_cleared
+  expect not stacks.was_reset
   expect_shown(tab, stacks)
 }

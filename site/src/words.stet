@@ -13,7 +13,8 @@ const opening: List<Text> = [
   "The heaviest basket sinks and lifts the lightest, if they differ by more than the friction.",
 ]
 
-pub const cleared = "This game was won or started over in another tab, and Undo brings it back."
+pub const reset_by_other_tab =
+  "This game was won or started over in another tab, and Undo brings it back."
 
 fn color(bay: Int) -> Str { Color.all[bay].label }
 
