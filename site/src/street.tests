@@ -47,29 +47,35 @@ test "a far house isn't trivial, and is the same at each visit" {
 }
 
 // All that a best score or a saved game depends on, in the order that a route counts the parcels.
-fn plan(number: Number) -> List<Text> {
-  house = house_at(:street(number))
+fn plan(address: Address) -> List<Text> {
+  house = house_at(address)
   baskets = house.start.baskets.map(basket => {
     "{basket.pounds} lb on {basket.floor}, stops {basket.lowest} and {basket.highest}"
   })
 
   parcels = house.start.parcels.map(parcel => {
     :window(floor) = parcel.place else panic("a parcel starts at a window")
-    home = if parcel.home is some(wanted) { " to {wanted.floor}" } else { "" }
+    home = match parcel.home {
+      some(wanted) if wanted.bay == parcel.bay => " to {wanted.floor}"
+      some(wanted) => " to {wanted.floor} in bay {wanted.bay}"
+      none => ""
+    }
+
     "{parcel.item.pounds} lb {parcel.item.name} in bay {parcel.bay} from {floor}{home}"
   })
 
-  ["{house.name}, par {house.par}, friction {house.start.friction}"] + baskets + parcels
+  shared = house.start.shared.map(sill => "shared on {sill.floor} in bay {sill.bay}")
+  ["{house.name}, par {house.par}, friction {house.start.friction}"] + baskets + parcels + shared
 }
 
-fn fingerprint(numbers: [Number]) -> Text {
-  codec.hex(sha256.sha256(numbers.flat_map(plan).join("\n")))[..16]
+fn fingerprint(addresses: [Address]) -> Text {
+  codec.hex(sha256.sha256(addresses.flat_map(plan).join("\n")))[..16]
 }
 
-// Links, best scores and saved games all go by a house's number. If one of the next three tests
+// Links, best scores and saved games all go by a house's number. If one of the next four tests
 // fails, players' houses have changed under them, so mend the code and not the expected values.
 test "house 13 is the one that was published" {
-  expect plan(13) == [
+  expect plan(:street(13)) == [
     "Maple Terrace, par 11, friction 1",
     "2 lb on 6, stops 2 and 6",
     "2 lb on 4, stops 1 and 4",
@@ -86,12 +92,16 @@ test "house 13 is the one that was published" {
 
 test "the set houses, and made-up ones all along the street, are the ones that were published" {
   set_time_limit(120s)
-  expect fingerprint(List.filled_by(12, i => 1 + i)) == "ba30fbc63e501aaf"
-  expect fingerprint(List.filled_by(488, i => 13 + i)) == "9d86d485f00783f1"
+  expect fingerprint(List.filled_by(12, i => :street(1 + i))) == "ba30fbc63e501aaf"
+  expect fingerprint(List.filled_by(488, i => :street(13 + i))) == "9d86d485f00783f1"
 
   // These are the houses of the day for 2027.
-  expect fingerprint(List.filled_by(365, i => 20_819 + i)) == "069812b4d126b358"
-  expect fingerprint(List.filled_by(111, i => 9009 * (i + 1))) == "c27b4ab3772b9cf5"
+  expect fingerprint(List.filled_by(365, i => :street(20_819 + i))) == "069812b4d126b358"
+  expect fingerprint(List.filled_by(111, i => :street(9009 * (i + 1)))) == "c27b4ab3772b9cf5"
+}
+
+test "so are the Lane's" {
+  expect fingerprint(List.filled_by(8, i => :lane(1 + i))) == "36f3e95bae06e1b6"
 }
 
 // The page runs as JavaScript, and the tests above don't.
