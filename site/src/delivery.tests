@@ -1,5 +1,5 @@
 import test_tabs { css, open_tab, role, wait }
-import ./first_houses { basket }
+import ./house_parts { basket }
 import ./lane_houses
 import ./model
 import ./opening { open_silent }

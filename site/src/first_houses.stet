@@ -1,22 +1,8 @@
 // The twelve houses that begin the street, from the easiest to the hardest.
 import ./building { Building }
 import ./house { House }
-import ./parcel { Item, Parcel, Sill }
-import ./rope { Basket, Floor }
+import ./house_parts { basket, parcel, window }
 
-pub fn basket(pounds: Size, floor: Floor, stops: (Floor, Floor)) -> Basket {
-  Basket { pounds, floor, lowest: stops.0, highest: stops.1 }
-}
-
-fn errand(item: Item, bay: Size, from: Floor, to: Floor) -> Parcel {
-  Parcel { item, bay, place: :window(from), home: Sill { bay, floor: to } }
-}
-
-fn spare(item: Item, bay: Size, floor: Floor) -> Parcel {
-  Parcel { item, bay, place: :window(floor) }
-}
-
-// A Building takes its baskets, its parcels and its friction. The tests check each par by a search.
 pub const houses: List<House> = [
   House {
     address: :street(1),
@@ -31,7 +17,7 @@ pub const houses: List<House> = [
         basket(2, 3, (1, 4)),
         basket(3, 2, (2, 5)),
       ],
-      [errand(:bread, 2, 5, 1)],
+      [parcel(:bread, window(:green, 5), to: window(:green, 1))],
       1,
     ),
   },
@@ -48,10 +34,7 @@ pub const houses: List<House> = [
         basket(1, 3, (1, 5)),
         basket(2, 5, (1, 5)),
       ],
-      [
-        errand(:keys, 3, 3, 5),
-        spare(:brick, 4, 5),
-      ],
+      [parcel(:keys, window(:blue, 3), to: window(:blue, 5)), parcel(:brick, window(:violet, 5))],
       1,
     ),
   },
@@ -69,9 +52,9 @@ pub const houses: List<House> = [
         basket(5, 5, (1, 5)),
       ],
       [
-        errand(:cake, 0, 4, 1),
-        spare(:flatiron, 3, 5),
-        spare(:geranium, 4, 5),
+        parcel(:cake, window(:red, 4), to: window(:red, 1)),
+        parcel(:flatiron, window(:blue, 5)),
+        parcel(:geranium, window(:violet, 5)),
       ],
       3,
     ),
@@ -90,9 +73,9 @@ pub const houses: List<House> = [
         basket(2, 5, (1, 5)),
       ],
       [
-        errand(:dog, 0, 5, 1),
-        errand(:keys, 2, 4, 2),
-        errand(:bread, 4, 5, 3),
+        parcel(:dog, window(:red, 5), to: window(:red, 1)),
+        parcel(:keys, window(:green, 4), to: window(:green, 2)),
+        parcel(:bread, window(:violet, 5), to: window(:violet, 3)),
       ],
       1,
     ),
@@ -111,9 +94,9 @@ pub const houses: List<House> = [
         basket(4, 3, (3, 5)),
       ],
       [
-        errand(:cheese, 1, 5, 1),
-        errand(:fish, 1, 5, 2),
-        spare(:brick, 3, 5),
+        parcel(:cheese, window(:yellow, 5), to: window(:yellow, 1)),
+        parcel(:fish, window(:yellow, 5), to: window(:yellow, 2)),
+        parcel(:brick, window(:blue, 5)),
       ],
       0,
     ),
@@ -132,10 +115,10 @@ pub const houses: List<House> = [
         basket(1, 4, (2, 6)),
       ],
       [
-        errand(:keys, 0, 3, 6),
-        errand(:cake, 2, 5, 1),
-        spare(:books, 1, 5),
-        spare(:flatiron, 3, 5),
+        parcel(:keys, window(:red, 3), to: window(:red, 6)),
+        parcel(:cake, window(:green, 5), to: window(:green, 1)),
+        parcel(:books, window(:yellow, 5)),
+        parcel(:flatiron, window(:blue, 5)),
       ],
       2,
     ),
@@ -154,11 +137,11 @@ pub const houses: List<House> = [
         basket(3, 4, (3, 5)),
       ],
       [
-        errand(:bread, 0, 3, 1),
-        errand(:melon, 1, 4, 2),
-        errand(:cheese, 4, 5, 3),
-        spare(:brick, 2, 6),
-        spare(:books, 2, 6),
+        parcel(:bread, window(:red, 3), to: window(:red, 1)),
+        parcel(:melon, window(:yellow, 4), to: window(:yellow, 2)),
+        parcel(:cheese, window(:violet, 5), to: window(:violet, 3)),
+        parcel(:brick, window(:green, 6)),
+        parcel(:books, window(:green, 6)),
       ],
       3,
     ),
@@ -177,10 +160,10 @@ pub const houses: List<House> = [
         basket(4, 4, (2, 5)),
       ],
       [
-        errand(:bread, 0, 2, 4),
-        errand(:keys, 1, 5, 2),
-        errand(:dog, 2, 6, 1),
-        spare(:geranium, 3, 5),
+        parcel(:bread, window(:red, 2), to: window(:red, 4)),
+        parcel(:keys, window(:yellow, 5), to: window(:yellow, 2)),
+        parcel(:dog, window(:green, 6), to: window(:green, 1)),
+        parcel(:geranium, window(:blue, 5)),
       ],
       1,
     ),
@@ -199,11 +182,11 @@ pub const houses: List<House> = [
         basket(3, 4, (2, 4)),
       ],
       [
-        errand(:dog, 0, 5, 3),
-        errand(:fish, 1, 3, 1),
-        errand(:cake, 4, 4, 2),
-        spare(:geranium, 3, 5),
-        spare(:brick, 3, 6),
+        parcel(:dog, window(:red, 5), to: window(:red, 3)),
+        parcel(:fish, window(:yellow, 3), to: window(:yellow, 1)),
+        parcel(:cake, window(:violet, 4), to: window(:violet, 2)),
+        parcel(:geranium, window(:blue, 5)),
+        parcel(:brick, window(:blue, 6)),
       ],
       2,
     ),
@@ -222,11 +205,11 @@ pub const houses: List<House> = [
         basket(2, 1, (1, 4)),
       ],
       [
-        errand(:bread, 0, 3, 2),
-        errand(:keys, 1, 4, 6),
-        errand(:melon, 2, 4, 1),
-        errand(:cheese, 3, 6, 3),
-        spare(:flatiron, 4, 4),
+        parcel(:bread, window(:red, 3), to: window(:red, 2)),
+        parcel(:keys, window(:yellow, 4), to: window(:yellow, 6)),
+        parcel(:melon, window(:green, 4), to: window(:green, 1)),
+        parcel(:cheese, window(:blue, 6), to: window(:blue, 3)),
+        parcel(:flatiron, window(:violet, 4)),
       ],
       1,
     ),
@@ -245,12 +228,12 @@ pub const houses: List<House> = [
         basket(2, 5, (2, 5)),
       ],
       [
-        errand(:dog, 0, 5, 1),
-        errand(:fish, 1, 4, 6),
-        errand(:keys, 1, 1, 3),
-        errand(:cake, 3, 6, 2),
-        spare(:books, 2, 4),
-        spare(:brick, 4, 5),
+        parcel(:dog, window(:red, 5), to: window(:red, 1)),
+        parcel(:fish, window(:yellow, 4), to: window(:yellow, 6)),
+        parcel(:keys, window(:yellow, 1), to: window(:yellow, 3)),
+        parcel(:cake, window(:blue, 6), to: window(:blue, 2)),
+        parcel(:books, window(:green, 4)),
+        parcel(:brick, window(:violet, 5)),
       ],
       2,
     ),
@@ -269,12 +252,12 @@ pub const houses: List<House> = [
         basket(5, 2, (1, 6)),
       ],
       [
-        errand(:keys, 0, 6, 4),
-        errand(:cheese, 1, 6, 2),
-        errand(:dog, 2, 6, 3),
-        errand(:cake, 3, 6, 2),
-        errand(:bread, 4, 6, 2),
-        spare(:geranium, 1, 3),
+        parcel(:keys, window(:red, 6), to: window(:red, 4)),
+        parcel(:cheese, window(:yellow, 6), to: window(:yellow, 2)),
+        parcel(:dog, window(:green, 6), to: window(:green, 3)),
+        parcel(:cake, window(:blue, 6), to: window(:blue, 2)),
+        parcel(:bread, window(:violet, 6), to: window(:violet, 2)),
+        parcel(:geranium, window(:yellow, 3)),
       ],
       2,
     ),

@@ -1,18 +1,8 @@
 // The eight houses of the Lane, where parcels are handed from basket to basket.
 import ./building { Building }
-import ./first_houses { basket }
-import ./house { Color, House }
-import ./parcel { Item, Parcel, Sill }
-import ./rope { Floor }
+import ./house { House }
+import ./house_parts { basket, parcel, window }
 
-fn window(color: Color, floor: Floor) -> Sill { Sill { bay: Int(color), floor } }
-
-// One that has nowhere to go is only a weight.
-fn parcel(item: Item, from: Sill, to: Sill? = none) -> Parcel {
-  Parcel { item, bay: from.bay, place: :window(from.floor), home: to }
-}
-
-// The tests check each par by a search.
 pub const houses: List<House> = [
   House {
     address: :lane(1),

@@ -1,7 +1,7 @@
 // Finds a house by its address.
 import ./far_houses
 import ./first_houses
-import ./house { Address, House }
+import ./house { Address, House, Number }
 import ./lane_houses
 import ./progress { Progress }
 
@@ -19,7 +19,10 @@ pub fn house_at(address: Address) -> House {
 // The nearest of the made-up houses that hasn't been solved.
 pub fn next_far_number(progress: Progress) -> Int {
   var number = first_houses.houses.size + 1
-  while progress.visits.get(number)?.best is not none { number += 1 }
+  while Number.of(number) is some(far) and progress.visit(:street(far)).best is not none {
+    number += 1
+  }
+
   number
 }
 

@@ -1,7 +1,6 @@
 import codec
 import sha256
 import test_tabs { css, open_tab }
-import ./house { Number }
 import ./reading { places, score }
 import ./search
 import ./words
