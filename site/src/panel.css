@@ -49,6 +49,9 @@ h3 { margin: 0; font-size: 1.4rem }
 /* These stop at the window's edge, over whatever is there, so they're seen without anything moving.
    They leave half the window for the controls to scroll through. */
 .notices { position: sticky; inset-block: 0.25rem; z-index: 1; flex: none; max-height: 50dvh; overflow-y: auto; border-radius: var(--radius); font-size: 0.9rem; line-height: 1.3 }
+
+/* With nothing to say, they're taken out of the column, where they'd still add a gap. They can't be
+   hidden, since a screen reader only announces changes to a live region that's already there. */
 .notices:not(:has(p)) { position: absolute }
 
 /* The keyboard's focus scrolls a button clear of them. */
@@ -59,7 +62,9 @@ section:has(.notices p) :is(.ways, .tools) button { scroll-margin-bottom: 7rem }
 .dead-end button { flex: none; background: var(--background) }
 .setting { margin-top: auto; color: var(--muted-foreground); font-size: 0.85rem }
 
-/* On a phone the parcels are a row of tiles, so that they stay on the screen with the picture. */
+/* The rest is for the layouts that style.css lists. */
+
+/* Narrow: the parcels are a row of tiles, so that they stay on the screen with the picture. */
 @media (max-width: 52rem) {
   header { padding: 0.4rem 0.9rem 0.6rem; gap: 0.15rem }
   h2 { font-size: 1.3rem }
@@ -74,7 +79,12 @@ section:has(.notices p) :is(.ways, .tools) button { scroll-margin-bottom: 7rem }
   li button { min-width: 0; min-height: 2.5rem; padding-inline: 0; font-size: 0.8rem }
   .has-room-for-two { height: 4.65rem }
   .has-room-for-two button { font-size: 0.75rem }
+
+  /* This stretches a parcel's one button over its whole tile, so a finger can press the icon too.
+     With two buttons, that wouldn't say which was meant. */
   li button:only-child::after { content: ""; position: absolute; inset: 0 }
+
+  /* A tile has no room for the parcel's name and place, so only a screen reader gets those. */
   .about { flex: none }
   .about span, .about small { position: absolute; width: 1px; height: 1px; overflow: hidden; clip-path: inset(50%) }
   .delivered b::after { content: " ✓"; color: light-dark(#1d7535, #7fd694) }
@@ -83,13 +93,14 @@ section:has(.notices p) :is(.ways, .tools) button { scroll-margin-bottom: 7rem }
   .victory { padding: 0.7rem }
 }
 
-/* Both notices have to fit under house 12's buttons on a phone, and under the story on its side. */
-@media (max-width: 52rem), (max-height: 32rem) {
+/* Narrow or short: both notices have to fit under house 12's buttons on a phone, and under the story
+   when it's on its side. */
+@media (max-width: 52rem), (max-height: 32rem) and (orientation: landscape) {
   .dead-end { padding-block: 0.3rem }
   .why-aboard { font-size: 0.8rem }
 }
 
-/* Beside the picture in a narrow window, a row that's too long goes on to another line. */
+/* Cramped: the picture takes half the width, so a row that's too long goes on to another line. */
 @media (max-width: 40rem) and (orientation: landscape) {
   .masthead, dl, ul, .tools, .dead-end { flex-wrap: wrap }
   .dead-end { gap: 0.2rem; font-size: 0.8rem }

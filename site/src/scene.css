@@ -18,11 +18,12 @@ svg { display: block; width: 100%; height: 100%; overflow: visible }
 /* Every light in the house comes on for a win. */
 .stage.festive { --glass: #f7c964 }
 
+/* Wide (style.css lists the layouts) */
 @media (min-width: 52.01rem) {
   .stage { padding: 0.5rem 2rem 0 }
 }
 
-/* The picture stays in view while the page scrolls beside it. */
+/* Short: the picture stays in view while the page scrolls beside it. */
 @media (max-height: 32rem) and (orientation: landscape) {
   .stage { position: sticky; top: 0; height: 100dvh }
 }
