@@ -72,23 +72,16 @@ pub fn Progress.record(edit self, address: Address, turn: Turn) {
     :lane(_) => identical(self, Progress { ..old self, lane_visits: @lane_visits })
   }
 
-  // A tab tells its own saves from another's by this.
+  // An unfinished game is kept, and a win leaves none. A tab tells its own saves from another's by
+  // this.
   claim @visit(address).moves() == turn.unfinished_route()
 
-  // An unfinished game is kept, and earns no score.
-  claim if not turn.building.is_solved() {
-    @visit(address).moves() == turn.route and @visit(address).best == old @visit(address).best
-  }
-
-  // A win's transfers become the best score, unless that was fewer, and no game is left to resume.
+  // A win's transfers become the best score, unless that was fewer. Nothing else earns a score.
   spec has_done_better = old @visit(address).best is some(earlier) and earlier < turn.route.size
-  claim if turn.building.is_solved() {
-    @visit(address).route.is_empty()
-      and if has_done_better {
-        @visit(address).best == old @visit(address).best
-      } else {
-        @visit(address).best == turn.route.size
-      }
+  claim if turn.building.is_solved() and not has_done_better {
+    @visit(address).best == turn.route.size
+  } else {
+    @visit(address).best == old @visit(address).best
   }
 
   best = @visit(address).best

@@ -46,7 +46,7 @@ pub fn Timeline.transfer(edit self, move: Move) -> Bool {
   spec before = old @turn()
   claim result == (is_within_reach(before.building, move) and not before.building.is_solved())
   claim if result {
-    @turn().route == before.route + [move] and @turn().follows(before) and @is_step_from(old self)
+    @turn().follows_by(before, move) and @is_step_from(old self)
   } else {
     identical(self, old self)
   }

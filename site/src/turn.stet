@@ -6,10 +6,14 @@ import ./rope { Pull }
 // `route` has every transfer that has been made, and `pulls` is what the last of them caused.
 pub data Turn { building: Building, route: List<Move> = [], pulls: List<Pull> = [] }
 
-// This turn is one transfer on from the other: in its route, its building and its pulls.
+// This turn is one transfer on from the other.
 pub spec fn Turn.follows(self, earlier: Turn) -> Bool {
-  @route.last() is some(move)
-    and @route == earlier.route + [move]
+  @route.last() is some(move) and @follows_by(earlier, move)
+}
+
+// It's that very transfer on from the other: in its route, its building and its pulls.
+pub spec fn Turn.follows_by(self, earlier: Turn, move: Move) -> Bool {
+  @route == earlier.route + [move]
     and earlier.building.after(move) is some(next)
     and @building == next.building
     and @pulls == next.pulls
@@ -18,16 +22,16 @@ pub spec fn Turn.follows(self, earlier: Turn) -> Bool {
 // The turn that follows a transfer, or none if the rules refuse it.
 pub fn Turn.after(self, move: Move) -> Turn? {
   claim (result is not none) == is_within_reach(@building, move)
-  claim if result is some(next) { next.route == @route + [move] }
   claim if result is some(next) {
-    next.follows(self) and is_transfer(@building, move, next.building, next.pulls)
+    next.follows_by(self, move) and is_transfer(@building, move, next.building, next.pulls)
   }
 
   next = try @building.after(move)
   Turn { building: next.building, route: @route + [move], pulls: next.pulls }
 }
 
-// The route that's saved for this turn. A win leaves no game to come back to.
+// The route that's saved for this turn. A win leaves no game to come back to. `Progress.record` is
+// proved against this, so its code mustn't call it.
 pub fn Turn.unfinished_route(self) -> List<Move> {
   if @building.is_solved() { [] } else { @route }
 }
