@@ -1,109 +1,126 @@
 # One Rope, Five Baskets
 
-A puzzle in a web page. Five baskets hang from one rope down the front of a tall house, so loading
-one of them moves the others. Get the bread, the keys and a small dog to the neighbors who want
-them, in as few transfers as you can. There are twelve set houses, and after them a made-up house at
-every number to 999,999, one of which is the house of the day. The Lane has eight more set houses,
-where parcels are handed from basket to basket through shared windows. It's on the map, and a win
-in house 12 offers it too.
+This is a puzzle in a web page. Five baskets hang from one rope down the front of a tall house, so
+loading one of them moves the others. You have to get the bread, the keys and a small dog to the
+neighbors who want them, in as few transfers as you can.
 
-It's written in Stet, whose pages are experimental. It has only been tried in Chromium.
+## Starting it
 
-    stet run --watch    # serves it at http://127.0.0.1:8080, and needs Node 22.15 or later
-    stet prove          # proves the claims
-    stet test           # runs the tests, some of them in Chromium
-    stet release        # writes the site to site/dist
+You need Stet, and Node 22.15 or later. Run this in the project's folder, and then open
+http://127.0.0.1:8080.
 
-After editing the rules or the houses, also check that no house has changed. That takes over ten
-minutes on four cores, so the gate only checks a sample.
+    stet run --watch
 
-    stet build slow/every_house.stet && tmp/every_house
+Stet's pages are experimental, and this one has only been tried in Chromium.
 
-## How to play
+## Winning a small house
 
-Click a glowing parcel, or its button, to move it between a basket and the window on that basket's
-left. Point at it first to see where the baskets would go, or on a touch screen, touch and hold it,
-which makes no transfer. The keys 1 to 6 move parcels too, and `?` lists the other keys. A double
-click is one transfer at most, at whatever speed your system allows for one. So is a key that's held
-down, but every separate press of a key counts. A press belongs to the house where it began, so a
-finger, a mouse button or a key that's still down when another house opens does nothing there.
+Open http://127.0.0.1:8080/?house=2. The keys are on floor 3, beside the Blue basket, and they're
+wanted on floor 5. Nothing rises unless something heavier sinks, so you'll need the brick too.
 
-Deliver, or the key D, hands over every parcel that's hanging beside its neighbor, and the news
-names them. Each counts as a transfer. If one is carried away before its turn, a sentence above the
-news says so until the next change. A double click or a held key is one press, and the button is
-disabled while nothing is waiting.
+1. Click the keys. They go into Blue, which then weighs 2 lb, and nothing moves.
+2. Click the brick. It goes into Violet, which then weighs 6 lb and sinks to floor 1. That lifts
+   Blue to floor 5.
+3. Click the keys again. They go out to their neighbor, and the page says "All delivered!"
 
-In the Lane, a shared window has two colors and a sill that points both ways. A parcel that has two
-possible transfers has a button for each. Clicking the parcel itself, or pressing its key, opens a
-menu of both with their forecasts. Choose with a click, or with the arrows and Enter, or close it
-with Escape.
-
-Nothing rises unless something heavier sinks, so you can reach a dead end. The page says when you
-have, unless you turn that off. Undo and hints cost nothing. Par is the fewest transfers possible
-and earns three stars, and up to half as many again, rounded up, earns two. An address such as
-`?house=7` or `?lane=2` opens the same house for anyone. If it has a good number for both, the
-street's wins, and with neither it reopens the house that you were last at.
-
-Where a dead end's warning or Deliver's explanation would be off the screen, it stays at the
-screen's edge, and the controls scroll under it. It never covers the picture or the story, so at
-400% zoom it only shows once the story has scrolled away. The second half of a double click never
-presses Back up. In a window up to 512 pixels high, the title and the story scroll away with the
-controls, and the picture stays beside them.
-
-Your browser keeps your best score and one unfinished game for each house. It doesn't keep what Redo
-would bring back, or a game that you restarted, so those go when you reload or leave the house. Two
-tabs at one house play the same game, and Undo in either leads back to what that tab showed before.
-When a win, Restart or Undo in one takes the other's game to the start, the other's news says that
-it was won or started over in another tab. That stays until the next change, even under a hint.
-
-If a saved score, game or setting can't be read, only that one is lost. But a name that's written
-twice spoils the JSON object that it's in. If that's the outermost one, or what's saved isn't JSON
-at all, the page starts afresh, and sets the text aside under the key `progress.unread`.
+That took three transfers, which is par, so it earns three stars. If you load the brick first, Blue
+goes up without the keys, and the page warns of a dead end. Press Back up 1, and try again.
 
 ## The rules
 
+### The rope
+
 - The length of hanging rope never changes, and every basket rests at a whole floor.
+- Each basket has its own two stops, its own weight when it's empty, and its own column of windows,
+  which is on its left. A parcel weighs on whichever basket holds it.
 - The heaviest basket that has room to sink lifts the lightest that has room to rise, until one of
-  them meets a stop. Then the rest settle in turn.
+  them meets a stop. Then the rest settle in turn. Of two that weigh the same, the left one goes
+  first.
 - A pair moves only if their weights differ by more than the posted friction.
-- A parcel is transferred only at a window that's level with its basket.
 
-The brief leaves some things open, and they're settled like this.
+### Transfers and winning
 
-- Each basket has its own two stops, its own weight when it's empty, and its own column of windows.
-  In the street, a parcel stays in its column.
-- Of two baskets that weigh the same, the left one goes first.
-- A house is solved when every wanted parcel is at its window at the same time. One that has been
-  delivered can be borrowed back as a weight. The books, geranium, brick and flatiron are only
-  weights, and can end anywhere.
+- A transfer moves one parcel between a basket and a window that's level with it, and then the rope
+  settles. To make one, click a glowing parcel or its button, or press its key, from 1 to 6. The key
+  `?` lists the other keys.
+- To see first where the baskets would go, point at a parcel. On a touch screen, touch and hold it,
+  which makes no transfer.
+- Every parcel is always in exactly one place, and windows and baskets hold any number of them.
+- A house is solved when every wanted parcel is at its neighbor's window at the same time. The right
+  floor in another column doesn't count.
+- A parcel that has been delivered can be borrowed back as a weight. The books, geranium, brick and
+  flatiron are only weights, and can end anywhere.
+- Par is the fewest transfers possible, and earns three stars. Up to half as many again, rounded up,
+  earns two, and any other win earns one.
+- A dead end is a position that can't be won. The page says when you're in one, unless you turn that
+  off, and Back up returns to the latest position that can be won. Undo and hints cost nothing.
 
-The Lane's eight houses add shared windows. The street has none.
+### The houses
+
+- The street has twelve set houses, and after them a made-up house at every number to 999,999, one
+  of which is the house of the day. In the street, a parcel stays in its column.
+- The Lane has eight more set houses. It's on the map, and a win in house 12 offers it too.
+- An address such as `?house=7` or `?lane=2` opens the same house for anyone. If it has a good
+  number for both, the street's wins, and with neither it reopens the house that you were last at.
+
+### Shared windows
+
+Only the Lane has these. A shared window has two colors, and a sill that points both ways.
 
 - A window belongs to the basket on its right, so Green 3 is the third-floor window between Yellow
   and Green. If it's shared, the basket on its left reaches it too.
-- Either basket, when it's level, can load from a shared window or unload onto it. That's one
-  transfer, and the rope settles as always. A parcel weighs on whichever basket holds it.
-- Every parcel is always in exactly one place. It changes columns only by way of a shared window
-  that's level with the basket that it enters or leaves.
-- Windows and baskets hold any number of parcels.
-- A neighbor waits at one particular window. The right floor in another column doesn't count.
-- When a parcel has two possible transfers, the player chooses. Par, stars, hints, dead ends and
-  Back up count both.
-- The Lane has its own scores and games, and playing there never alters the street's.
+- Either basket, when it's level, can load from a shared window or unload onto it, which is one
+  transfer. That's the only way for a parcel to change columns.
+- When a parcel has two possible transfers, you choose, and it has a button for each. Clicking the
+  parcel itself, or pressing its key, opens a menu of both with their forecasts. Choose with a
+  click, or with the arrows and Enter, or close it with Escape.
+- Par, stars, hints, dead ends and Back up count both of those transfers.
 
-Deliver makes several transfers with one press.
+### Deliver
 
-- A parcel is *waiting* when it's in a basket and one transfer would deliver it.
-- A press hands the waiting parcels to their neighbors, in the order of the list. It never loads a
-  parcel or moves a mere weight, and in the Lane it opens no menu.
+A parcel is *waiting* when it's in a basket and one transfer would deliver it.
+
+- Deliver, or the key D, hands the waiting parcels to their neighbors in the order of the list, and
+  the news names them. It never loads a parcel or moves a mere weight, and it opens no menu.
 - Each is one transfer, after which the rope settles. Undo and Redo go one transfer at a time, a
   hint is still one transfer, and par is the same.
 - If a parcel's basket is no longer level with its window when its turn comes, it stays aboard, and
-  the press goes on to the next.
+  the press goes on to the next. A sentence above the news says so until the next change.
 - A parcel that only comes to be waiting during a press stays aboard until the next press.
-- With nothing waiting, a press changes nothing.
+- With nothing waiting, the button is disabled, and the key changes nothing.
 - Deliver doesn't look ahead, so it can lead into a dead end, and another order, by hand, may do
-  better. Finding the order is part of the puzzle, and Undo is free.
+  better. Finding the order is part of the puzzle.
+
+### What counts as one press
+
+- A double click on a parcel or on Deliver is one press, at whatever speed your system allows for
+  one. Its second half never presses Back up.
+- A key that's held down on a parcel or on Deliver is one press too, but every separate press of a
+  key counts.
+- A press belongs to the house where it began. So a finger, a mouse button or a key that's still
+  down when another house opens does nothing there.
+
+### Saved games
+
+- Your browser keeps your best score and one unfinished game for each house. The Lane has its own,
+  and playing there never alters the street's.
+- It doesn't keep what Redo would bring back, or a game that you restarted, so those go when you
+  reload or leave the house.
+- Two tabs at one house play the same game, and Undo in either leads back to what that tab showed
+  before. When a win, Restart or Undo in one takes the other's game to the start, the other's news
+  says that it was won or started over in another tab. That stays until the next change, even under
+  a hint.
+- If a saved score, game or setting can't be read, only that one is lost. But a name that's written
+  twice spoils the JSON object that it's in. If that's the outermost one, or what's saved isn't JSON
+  at all, the page starts afresh, and sets the text aside under the key `progress.unread`.
+
+### Small windows
+
+- Where a dead end's warning or Deliver's explanation would be off the screen, it stays at the
+  screen's edge, and the controls scroll under it. It never covers the picture or the story, so at
+  400% zoom it only shows once the story has scrolled away.
+- In a landscape window up to 512 pixels high, the title and the story scroll away with the
+  controls, and the picture stays beside them.
 
 ## What's proved
 
@@ -180,8 +197,8 @@ also says nothing about a call that panics or never ends, and only settling is p
   houses 1 to 40, dead ends included, and with the advice and Deliver at every position of houses 1
   to 16. It agrees with all three at every position in the Lane.
 - That no house in the Lane can be won without its shared windows, and that the street has none.
-- That a number opens the house that it always has. The tests pin houses 1 to 500, the houses of the
-  day for 2027 and 111 more, and check that the page makes three of them as they do.
+- That a number opens the house that it always has. The tests pin the Lane, houses 1 to 500, the
+  houses of the day for 2027 and 111 more, and check that the page makes three of them as they do.
   slow/every_house.stet pins all 999,999.
 - That making up a house ends, since it tries random drafts until one will do. That same program
   makes every one.
@@ -191,18 +208,15 @@ also says nothing about a call that panics or never ends, and only settling is p
   entries from beside a bad one.
 - That two tabs at one house keep up with each other, that one which is taken to the start says why,
   and that nothing but playing changes a game or its history.
-- The buttons and keys, including Back up after Restart, Redo and a reload, choosing between two
-  transfers, a long touch, and the guard against a double click.
-- That a press which began in one house does nothing in another, so a transfer is made only in the
-  house where it was asked for.
-- That the page makes the transfers of a press of Deliver, and counts, saves and shares them, and
-  that a double click or a held key is one press.
+- The buttons and keys, including Back up after Restart, Redo and a reload, and choosing between two
+  transfers.
+- That the page makes the transfers of a press of Deliver, and counts, saves and shares them.
+- What counts as one press, and that a press which began in one house does nothing in another.
 - That house 12 and its buttons fit a phone, and that the map's Close button stays in view.
 - That every control of house 12 and lane 7 can be scrolled wholly into view, in windows as small as
   320 by 200.
 - That a warning is wholly on the screen at 390 by 664, 390 by 800 and 844 by 340, in a made-up
   house and each set house that has a dead end. So is Deliver's explanation, in five houses.
-- That the second half of a double click or tap doesn't press Back up.
 - Everything that's drawn or said. Page tests read back the baskets, stops, parcels, weights, scores
   and sentences, and check that the drawn rope keeps its length in each frame of a move.
 
@@ -219,18 +233,39 @@ Each of these would panic if it were false.
 
 ## The code
 
-It's all in site/src. A file's tests and styles are beside it, though strays.stet's tests are in
-pointer.tests, and those of small windows are in screens.tests.
+    stet prove      # proves the claims
+    stet test       # runs the tests, some of them in Chromium
+    stet release    # writes the site to site/dist
+
+The program is in site/src, and a file's tests and styles are beside it.
 
 | Files | What they have |
 |-|-|
 | rope, parcel, move, building, delivery, turn, timeline | The rules, and the history for Undo |
-| house, first_houses, far_houses, lane_houses, street | The puzzles |
+| house, house_parts, first_houses, lane_houses, far_houses, street | The puzzles |
 | search, advice, words, progress | Shortest routes, hints, sentences and scores |
 | layout, pose, playback | Where things are drawn, from frame to frame |
-| game, coach, saved, commands, pointer, strays, sounds | The page's state |
+| game, coach, saved, commands, sounds | The page's state |
+| presses, strays | What counts as one press, and dropping one that began in another house |
 | scene, scenery, rigging, cargo, item_art | The picture |
 | app, panel, choice, stars, street_map, help | The rest of the page |
+
+The layouts for small windows are listed in site/style.css, and tested in screens.tests. Five test
+files have only helpers, which the others share.
+
+| File | What its helpers do |
+|-|-|
+| opening.tests | They open a silent tab, and save games for it to find |
+| playing.tests | They play a house, on the page or by the rules alone |
+| reading.tests | They read back what the page shows |
+| viewport.tests | They tell what's in view in a window of a given size |
+| model.tests | They're the plain model of the game, which calls none of its code |
+
+house_parts.stet says how to write a set house. After editing the rules or the houses, check that no
+house in the street has changed. That takes over ten minutes on four cores, so the gate only checks
+a sample, and the whole of the Lane.
+
+    stet build slow/every_house.stet && tmp/every_house
 
 Of Stet's own parts, the page uses the look, icons, dialog and shortcuts, and menus and tooltips for
 a parcel that has two transfers. It leaves out toasts, since its messages have to stay until the

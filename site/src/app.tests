@@ -1,5 +1,5 @@
-import test_tabs { css, open_tab, wait }
-import ./playing { play }
+import test_tabs { css, open_tab, role, wait }
+import ./playing { play, press_buttons }
 import ./reading { basket_floors, drawn_rope, floor_of, loop_floors, places, position, score }
 
 with test_tabs
@@ -87,6 +87,23 @@ test "parcels and neighbors are drawn in their own bays, with the right weights"
   play(tab, "fish")
   expect position(tab, ".parcel.fish").0 == 351.0
   expect floor_of(tab, ".parcel.fish") == basket_floors(tab)[1]
+}
+
+test "the README's example works as it's shown" {
+  tab = open_tab("/?house=2")
+  start = [2.0, 4.0, 2.0, 3.0, 5.0]
+  expect places(tab)[0] == "On floor 3, wanted on floor 5" and basket_floors(tab) == start
+  play(tab, "brick")
+  expect basket_floors(tab)[3] == 5.0
+  press_buttons(tab, ["Back up 1"])
+  play(tab, "keys")
+  expect tab.texts(css(".tint-blue .pounds")) == ["2 lb"] and basket_floors(tab) == start
+  play(tab, "brick")
+  expect tab.texts(css(".tint-violet .pounds")) == ["6 lb"]
+    and basket_floors(tab)[3..] == [5.0, 1.0]
+  play(tab, "keys")
+  expect tab.is_visible("All delivered!") and tab.is_visible(role(:img, "3 of 3 stars"))
+  expect score(tab) == ["3", "3", "3"]
 }
 
 test "bread, keys and the dog all reach their own floors" {

@@ -1,7 +1,7 @@
 import test_tabs { BrowserTab, css, open_tab, role }
 import ./model
-import ./parcel { Sill }
 import ./opening { open_silent }
+import ./parcel { Sill }
 import ./playing { follow_hints, play, press_buttons }
 import ./reading { basket_floors, floor_of, news, offers, places, position, score }
 import ./search
