@@ -86,9 +86,10 @@ pub fn key_counts(key: KeyEvent, order: Order) -> Bool {
   not (key.repeat and order is :transfer(_) | :deliver)
 }
 
+// A long touch on a parcel, or on one of its transfers, shows the forecast.
 const long_touch_time = 400ms
 
-// The latest press was a finger that stayed down to see a forecast, so its click is no transfer.
+// The latest press on a parcel was a long touch, so the click that ends it is no transfer.
 var is_long_touch = false
 
 pub fn start_listening() {
